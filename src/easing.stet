@@ -1,0 +1,29 @@
+// The timing functions of CSS.
+
+// A browser drops a curve whose x is outside this range, and silently uses another easing.
+pub type CurveX = F64 where 0.0 <= it <= 1.0
+pub type CurveY = F64 where it.is_finite()
+pub type StepCount = Int where it >= 1
+
+pub type Easing =
+  | linear
+  | ease
+  | ease_in
+  | ease_out
+  | ease_in_out
+  | cubic_bezier(CurveX, CurveY, CurveX, CurveY)
+  | steps(StepCount)        // The value jumps at the end of each step.
+  | early_steps(StepCount)  // The value jumps at the start of each step.
+
+pub fn Easing.css(self) -> Text {
+  match self {
+    :linear => "linear"
+    :ease => "ease"
+    :ease_in => "ease-in"
+    :ease_out => "ease-out"
+    :ease_in_out => "ease-in-out"
+    :cubic_bezier(x1, y1, x2, y2) => "cubic-bezier({x1}, {y1}, {x2}, {y2})"
+    :steps(count) => "steps({count})"
+    :early_steps(count) => "steps({count}, start)"
+  }
+}

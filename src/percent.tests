@@ -1,0 +1,29 @@
+expect Scale.new(2s).percentage(0s) == "0%"
+expect Scale.new(2s).percentage(750ms) == "37.5%"
+expect Scale.new(2s).percentage(2s) == "100%"
+expect Scale.new(900ms).percentage(600ms) == "66.6667%"
+expect Scale.new(1us).percentage(1us) == "100%"
+expect Scale.new(1h).percentage(1us) == "0.00000003%"
+expect Scale.new(longest_total).percentage(longest_total - 1us) == "99.9999999999999999%"
+
+// Reads a percentage as its whole part and its decimals, which compare as the number does.
+fn read_percentage(text: Str) -> (Int, Text) {
+  (whole, decimals) = text.trim_suffix("%").cut('.')
+  (whole.to_int() else panic("not a percentage"), (decimals else "").pad_end(16, '0'))
+}
+
+test "each microsecond of a short total prints as a larger percentage than the last" {
+  for micros in 1..=300 {
+    scale = Scale.new(micros * 1us)
+    for at in 0..micros {
+      earlier = scale.percentage(at * 1us)
+      expect read_percentage(earlier) < read_percentage(scale.percentage((at + 1) * 1us))
+    }
+  }
+}
+
+test "neighboring microseconds print apart in any total" (total: Total, pick: Duration) {
+  scale = Scale.new(total)
+  time = pick.abs() % total
+  expect read_percentage(scale.percentage(time)) < read_percentage(scale.percentage(time + 1us))
+}
