@@ -1,0 +1,22 @@
+import ./easing { Easing }
+
+// A change to one property of one element. Its times count from the start of its timeline.
+pub data Change {
+  element: Text,
+  property: Text,
+  from: Text?,  // If this is none, the change starts from where the property's last one ended.
+  to: Text,
+  easing: Easing,
+  start: Duration,
+  end: Duration,
+} where 0s <= start < end
+
+pub fn Change.delayed(self, delay: Duration) -> Change {
+  Change { ..self, start: @start + delay, end: @end + delay }
+}
+
+pub spec fn Change.is_delayed(self, original: Change, micros: Int) -> Bool {
+  @start.micros() == original.start.micros() + micros
+    and @end.micros() == original.end.micros() + micros
+    and identical(self, Change { ..original, start: @start, end: @end })
+}
