@@ -6,13 +6,17 @@ import ./src/change as changes
 import ./src/easing as easings
 import ./src/percent { longest_total }
 import ./src/problem
+import ./src/track as tracks
 
 pub type Change = changes.Change
 pub type Easing = easings.Easing
 pub type CurveX = easings.CurveX
 pub type CurveY = easings.CurveY
 pub type StepCount = easings.StepCount
+pub type Track = tracks.Track
+pub type Stop = tracks.Stop
 pub type Problem = problem.Problem
+pub type Place = problem.Place
 
 // Changes at their absolute times. Any timeline can be a step in a larger one.
 pub type Timeline { pub readonly changes: List<Change>, pub readonly duration: Duration }
@@ -115,6 +119,32 @@ pub fn Timeline.add(edit self, step: Timeline, offset: Duration) fails Problem {
 
   @duration = max(@duration, offset + step.duration)
   @changes.append(step.changes.map(placed => placed.delayed(offset)))
+}
+
+// Returns a track for each property of each element, in the order that they were first mentioned.
+// Every track spans the whole timeline.
+pub fn Timeline.tracks(self) -> List<Track> fails Problem {
+  claim if succeeds {
+    every track in result { tracks.increase_from_zero_to(@duration, track.stops) }
+  }
+
+  claim if succeeds { tracks.never_collide(@changes) }
+  claim if succeeds {
+    every placed in @changes {
+      any track in result { track.plays(placed) }
+    }
+  }
+
+  claim if succeeds {
+    every track in result { track.holds_between(@changes) }
+  }
+
+  var built = List<Track>()
+  for _, group in @changes.group_by(placed => (placed.element, placed.property)) {
+    built.push(Track.new(group, @duration))
+  }
+
+  built
 }
 
 // Whether this timeline has each of a step's changes, later by some microseconds.

@@ -48,3 +48,62 @@ test "a timeline that's too long is refused, and not clamped" {
   expect stagger(longest_total, [pause(0s), pause(0s), pause(0s)]) fails :too_long
   expect fade_in("a", longest_total + 1us) fails :too_long
 }
+
+fn slide(from: Str?, to: Str, easing: Easing = :ease) -> Timeline {
+  change("a", "left", from, to, 1s, easing)
+}
+
+test "a value is held before, between and after its changes" {
+  timeline =
+    sequence([pause(1s), slide("0", "1em", :ease_in), pause(1s), slide(none, "2em"), pause(1s)])
+  expect timeline.tracks()[0].stops == [
+    Stop { time: 0s, value: "0" },
+    Stop { time: 1s, value: "0", easing: :ease_in },
+    Stop { time: 2s, value: "1em" },
+    Stop { time: 3s, value: "1em", easing: :ease },
+    Stop { time: 4s, value: "2em" },
+    Stop { time: 5s, value: "2em" },
+  ]
+}
+
+test "changes that touch share a stop, which has the later one's easing" {
+  timeline = sequence([slide("0", "1em", :ease_in), slide("1em", "2em", :ease_out)])
+  expect timeline.tracks()[0].stops == [
+    Stop { time: 0s, value: "0", easing: :ease_in },
+    Stop { time: 1s, value: "1em", easing: :ease_out },
+    Stop { time: 2s, value: "2em" },
+  ]
+}
+
+test "a change continues from the one before it in time, however they were listed" {
+  backward = parallel([sequence([pause(1s), slide(none, "2em")]), slide("0", "1em")])
+  expect backward.tracks() == sequence([slide("0", "1em"), slide("1em", "2em")]).tracks()
+}
+
+test "changes to one property can't overlap, even by a microsecond" {
+  gap = each(0s, 1us, 1s - 1us)
+  timeline = stagger(gap, [slide("0", "1em"), slide("0", "1em")])
+  expect timeline.tracks() fails :overlap(Place { element: "a", property: "left", .. })
+}
+
+test "other properties and other elements can change at the same time" {
+  timeline = parallel([fade_in("a", 1s), slide("0", "1em"), fade_in("b", 1s)])
+  expect timeline.tracks().map(track => "{track.element} {track.property}")
+    == ["a opacity", "a left", "b opacity"]
+}
+
+test "a value can jump after a pause, but not as another change ends" {
+  expect sequence([slide("0", "1em"), slide("0", "1em")]).tracks() fails :two_values_at_once(_)
+
+  timeline = sequence([slide("0", "1em"), pause(1us), slide("0", "1em")])
+  expect timeline.tracks()[0].stops.map(stop => stop.value) == ["0", "1em", "0", "1em"]
+}
+
+test "a problem says which change was refused" {
+  _ = sequence([pause(1500ms), slide(none, "1em")]).tracks() catch e {
+    expect "{e}" == "left of a at 1.5s: a property's first change needs a `from` value"
+    return
+  }
+
+  expect false
+}

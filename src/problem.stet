@@ -1,7 +1,20 @@
 // Everything that the package can refuse.
 import ./percent { longest_total }
 
-pub type Problem = duration_not_positive(Duration) | negative_wait(Duration) | too_long
+// The start of the change that was refused.
+pub data Place { element: Text, property: Text, time: Duration }
+
+pub Place is Shown {
+  fn text(self) -> Text { "{@property} of {@element} at {@time}" }
+}
+
+pub type Problem =
+  | duration_not_positive(Duration)
+  | negative_wait(Duration)
+  | too_long
+  | overlap(Place)
+  | no_start_value(Place)
+  | two_values_at_once(Place)
 
 pub Problem is Shown {
   fn text(self) -> Text {
@@ -9,6 +22,9 @@ pub Problem is Shown {
       :duration_not_positive(duration) => "a change has to take some time, and not {duration}"
       :negative_wait(wait) => "a pause, a gap or an offset can't be negative, as {wait} is"
       :too_long => "a timeline can't be longer than {longest_total}"
+      :overlap(place) => "{place}: a change starts before another has ended"
+      :no_start_value(place) => "{place}: a property's first change needs a `from` value"
+      :two_values_at_once(place) => "{place}: a change starts just as another ends, but from a different value, so it needs a pause before it"
     }
   }
 }
