@@ -6,6 +6,7 @@ import ./src/change as changes
 import ./src/easing as easings
 import ./src/percent { longest_total }
 import ./src/problem
+import ./src/syntax
 import ./src/track as tracks
 
 pub type Change = changes.Change
@@ -44,8 +45,25 @@ pub fn change(
   if duration <= 0s { fail :duration_not_positive(duration) }
   if duration > longest_total { fail :too_long }
 
-  only = Change { element, property, from, to, easing, start: 0s, end: duration }
+  only = Change {
+    element: element.trim(),
+    property: syntax.canonical_property(property),
+    from: from.map(value => value.trim()),
+    to: to.trim(),
+    easing,
+    start: 0s,
+    end: duration,
+  }
+
+  refuse_bad_syntax(only)
   Timeline { changes: [only], duration }
+}
+
+fn refuse_bad_syntax(given: Change) fails Problem {
+  if not syntax.is_selector(given.element) { fail :bad_selector(given.element) }
+  if not syntax.is_property(given.property) { fail :bad_property(given.property) }
+  if given.from is some(from) and not syntax.is_self_contained(from) { fail :bad_value(from) }
+  if not syntax.is_self_contained(given.to) { fail :bad_value(given.to) }
 }
 
 // Lets time pass with nothing changing.

@@ -107,3 +107,20 @@ test "a problem says which change was refused" {
 
   expect false
 }
+
+test "each piece of a change is checked" {
+  expect fade_in("a, b", 1s) fails :bad_selector("a, b")
+  expect change("a", "Animation-Name", "x", "y", 1s) fails :bad_property("animation-name")
+  expect slide("0;", "1em") fails :bad_value("0;")
+  expect slide("0", " ") fails :bad_value("")
+}
+
+test "case and spaces around a name don't hide an overlap" {
+  timeline = parallel([fade_in("a", 1s), change(" a ", " OPACITY", "0", "1", 1s)])
+  expect timeline.tracks() fails :overlap(_)
+}
+
+test "custom properties that differ in case are different properties" {
+  timeline = parallel([change("a", "--x", "0", "1", 1s), change("a", "--X", "0", "1", 1s)])
+  expect timeline.tracks().map(track => track.property) == ["--x", "--X"]
+}

@@ -9,6 +9,9 @@ pub Place is Shown {
 }
 
 pub type Problem =
+  | bad_selector(Text)
+  | bad_property(Text)
+  | bad_value(Text)
   | duration_not_positive(Duration)
   | negative_wait(Duration)
   | too_long
@@ -19,6 +22,9 @@ pub type Problem =
 pub Problem is Shown {
   fn text(self) -> Text {
     match self {
+      :bad_selector(text) => "`{text}` isn't a single CSS selector"
+      :bad_property(text) => "`{text}` isn't a property that keyframes can change"
+      :bad_value(text) => "`{text}` isn't a value that a keyframe can hold"
       :duration_not_positive(duration) => "a change has to take some time, and not {duration}"
       :negative_wait(wait) => "a pause, a gap or an offset can't be negative, as {wait} is"
       :too_long => "a timeline can't be longer than {longest_total}"
