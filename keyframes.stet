@@ -6,6 +6,7 @@ import ./src/change as changes
 import ./src/easing as easings
 import ./src/percent { longest_total }
 import ./src/problem
+import ./src/sheet
 import ./src/syntax
 import ./src/track as tracks
 
@@ -16,6 +17,8 @@ pub type CurveY = easings.CurveY
 pub type StepCount = easings.StepCount
 pub type Track = tracks.Track
 pub type Stop = tracks.Stop
+pub type Repeat = sheet.Repeat
+pub type PlayCount = sheet.PlayCount
 pub type Problem = problem.Problem
 pub type Place = problem.Place
 
@@ -163,6 +166,15 @@ pub fn Timeline.tracks(self) -> List<Track> fails Problem {
   }
 
   built
+}
+
+// Returns a style sheet that plays the timeline. Its @keyframes rules are called NAME-1, NAME-2 and
+// so on, so each timeline on a page needs a name of its own.
+pub fn Timeline.css(self, name: Str, repeat: Repeat = :times(1)) -> Text fails Problem {
+  if not syntax.is_identifier(name) { fail :bad_name(name) }
+  if @changes.is_empty() { return "" }
+
+  sheet.write(@tracks(), @duration, name, repeat)
 }
 
 // Whether this timeline has each of a step's changes, later by some microseconds.

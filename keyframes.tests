@@ -124,3 +124,59 @@ test "custom properties that differ in case are different properties" {
   timeline = parallel([change("a", "--x", "0", "1", 1s), change("a", "--X", "0", "1", 1s)])
   expect timeline.tracks().map(track => track.property) == ["--x", "--X"]
 }
+
+test "elements share the tracks that they have in common" {
+  timeline = parallel([fade_in("a", 1s), fade_in("b", 1s), slide("0", "1em", :linear), pause(3s)])
+  expect timeline.css("intro").lines() == [
+    `@keyframes intro-1 {`,
+    `  0% { opacity: 0; animation-timing-function: ease; }`,
+    `  33.33333% { opacity: 1; }`,
+    `  100% { opacity: 1; }`,
+    `}`,
+    "",
+    `@keyframes intro-2 {`,
+    `  0% { left: 0; animation-timing-function: linear; }`,
+    `  33.33333% { left: 1em; }`,
+    `  100% { left: 1em; }`,
+    `}`,
+    "",
+    `a {`,
+    `  animation: intro-1 3000ms both, intro-2 3000ms both;`,
+    `}`,
+    "",
+    `b {`,
+    `  animation: intro-1 3000ms both;`,
+    `}`,
+  ]
+}
+
+test "tracks that differ in any one way aren't shared" {
+  other = each(
+    change("b", "top", "0", "1em", 1s),
+    change("b", "left", "1px", "1em", 1s),
+    change("b", "left", "0", "2em", 1s),
+    change("b", "left", "0", "1em", 1s - 1us),
+    change("b", "left", "0", "1em", 1s, :linear),
+  )
+
+  expect parallel([slide("0", "1em"), other]).css("x").count("@keyframes") == 2
+}
+
+test "a value doesn't drift toward the start of its next change" {
+  css = sequence([slide("0", "1em"), pause(2s), slide("5em", "6em")]).css("x")
+  expect css.contains(`25% { left: 1em; animation-timing-function: step-end; }`)
+}
+
+test "the duration is exact, and the whole timeline can repeat" {
+  expect fade_in("a", 1us).css("x").contains("animation: x-1 0.001ms both;")
+  expect fade_in("a", 1500us).css("x", repeat: :times(3)).contains("animation: x-1 1.5ms 3 both;")
+  expect fade_in("a", 1s)
+    .css("x", repeat: :forever)
+    .contains("animation: x-1 1000ms infinite both;")
+}
+
+test "a timeline with no changes needs no CSS" { expect pause(each(0s, 1s)).css("x") == "" }
+
+test "an animation's name is an identifier" {
+  expect fade_in("a", 1s).css(each("", "1st", "my intro", "x;")) fails :bad_name(_)
+}

@@ -9,6 +9,7 @@ pub Place is Shown {
 }
 
 pub type Problem =
+  | bad_name(Text)
   | bad_selector(Text)
   | bad_property(Text)
   | bad_value(Text)
@@ -22,6 +23,7 @@ pub type Problem =
 pub Problem is Shown {
   fn text(self) -> Text {
     match self {
+      :bad_name(text) => "`{text}` isn't a CSS identifier, so it can't name an animation"
       :bad_selector(text) => "`{text}` isn't a single CSS selector"
       :bad_property(text) => "`{text}` isn't a property that keyframes can change"
       :bad_value(text) => "`{text}` isn't a value that a keyframe can hold"
