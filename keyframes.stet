@@ -7,6 +7,7 @@ import ./src/easing as easings
 import ./src/percent { longest_total }
 import ./src/problem
 import ./src/sheet
+import ./src/shorthands
 import ./src/syntax
 import ./src/track as tracks
 
@@ -165,6 +166,7 @@ pub fn Timeline.tracks(self) -> List<Track> fails Problem {
     built.push(Track.new(group, @duration))
   }
 
+  shorthands.refuse_clashes(built)
   built
 }
 

@@ -180,3 +180,36 @@ test "a timeline with no changes needs no CSS" { expect pause(each(0s, 1s)).css(
 test "an animation's name is an identifier" {
   expect fade_in("a", 1s).css(each("", "1st", "my intro", "x;")) fails :bad_name(_)
 }
+
+fn grow(element: Str, property: Str) -> Timeline { change(element, property, "0", "1em", 1s) }
+
+test "a shorthand can't share an element with anything else that sets one of its parts" {
+  for (first, second) in [
+    ("margin", "margin-left"),
+    ("top", "inset"),
+    ("border-top", "border-color"),
+    ("border-radius", "border-top-left-radius"),
+    ("background", "background-position-x"),
+    ("padding-inline", "padding-inline-end"),
+    ("font", "line-height"),
+  ] {
+    expect sequence([grow("a", first), grow("a", second)]).css("x") fails :shorthand_clash(
+      "a",
+      _,
+      _,
+    )
+    expect sequence([grow("a", first), grow("b", second)]).css("x") succeeds
+  }
+}
+
+test "properties that only look related don't clash" {
+  for (first, second) in [
+    ("margin-top", "margin-left"),
+    ("transform", "transform-origin"),
+    ("border", "border-radius"),
+    ("border-width", "border-color"),
+    ("outline", "outline-offset"),
+  ] {
+    expect parallel([grow("a", first), grow("a", second)]).css("x") succeeds
+  }
+}

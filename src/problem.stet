@@ -19,6 +19,7 @@ pub type Problem =
   | overlap(Place)
   | no_start_value(Place)
   | two_values_at_once(Place)
+  | shorthand_clash(element: Text, first: Text, second: Text)
 
 pub Problem is Shown {
   fn text(self) -> Text {
@@ -33,6 +34,8 @@ pub Problem is Shown {
       :overlap(place) => "{place}: a change starts before another has ended"
       :no_start_value(place) => "{place}: a property's first change needs a `from` value"
       :two_values_at_once(place) => "{place}: a change starts just as another ends, but from a different value, so it needs a pause before it"
+      :shorthand_clash(element, first, second) =>
+        "{first} and {second} of {element} set the same property, so one would hide the other"
     }
   }
 }

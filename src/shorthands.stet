@@ -1,0 +1,93 @@
+// Finds properties that have different names but set the same thing, such as margin and margin-top.
+//
+// Every track spans the whole timeline, so of two such tracks on one element, a browser would only
+// ever show one. That's so even if their changes are at different times.
+import ./problem { Problem }
+import ./track { Track }
+
+const sides: List<Text> = ["top", "right", "bottom", "left"]
+const corners: List<Text> = ["top-left", "top-right", "bottom-right", "bottom-left"]
+const line_parts: List<Text> = ["width", "style", "color"]
+const ends: List<Text> = ["start", "end"]
+
+// What each shorthand stands for. Some of those are shorthands in turn.
+const shorthands: Map<Text, List<Text>> = known_shorthands()
+
+pub fn refuse_clashes(tracks: [Track]) fails Problem {
+  var setters = Map<(Text, Text), Text>()
+  for track in tracks {
+    for longhand in longhands(track.property) {
+      setter = setters.get_or_insert((track.element, longhand), track.property)
+      if setter != track.property { fail :shorthand_clash(track.element, setter, track.property) }
+    }
+  }
+}
+
+fn longhands(property: Str) -> List<Text> {
+  parts = shorthands.get(property) else return [property]
+  parts.flat_map(part => longhands(part))
+}
+
+fn known_shorthands() -> Map<Text, List<Text>> {
+  var known = Map<Text, List<Text>>()
+  known["inset"] = sides
+  known["gap"] = ["row-gap", "column-gap"]
+  known["columns"] = ["column-width", "column-count"]
+  known["flex-flow"] = ["flex-direction", "flex-wrap"]
+  known["grid-area"] = ["grid-row", "grid-column"]
+  known["border-radius"] = corners.map(corner => "border-{corner}-radius")
+  for part in line_parts {
+    known["border-{part}"] = sides.map(side => "border-{side}-{part}")
+  }
+
+  for part in ["content", "items", "self"] {
+    known["place-{part}"] = ["align-{part}", "justify-{part}"]
+  }
+
+  for box in ["margin", "padding", "border", "scroll-margin", "scroll-padding"] {
+    add_prefixed(edit known, box, sides)
+  }
+
+  for line in sides.map(side => "border-{side}") + ["outline", "column-rule"] {
+    add_prefixed(edit known, line, line_parts)
+  }
+
+  for axis in ["inline", "block"] {
+    for box in ["inset", "margin", "padding", "border"] {
+      add_prefixed(edit known, "{box}-{axis}", ends)
+    }
+
+    for end in ends { add_prefixed(edit known, "border-{axis}-{end}", line_parts) }
+    for part in line_parts {
+      known["border-{axis}-{part}"] = ends.map(end => "border-{axis}-{end}-{part}")
+    }
+  }
+
+  for (shorthand, suffixes) in [
+    ("background", "color image position size repeat origin clip attachment"),
+    ("background-position", "x y"),
+    ("border-image", "source slice width outset repeat"),
+    ("flex", "grow shrink basis"),
+    ("font", "style variant weight stretch size family variation-settings"),
+    ("grid", "template auto-rows auto-columns auto-flow"),
+    ("grid-column", "start end"),
+    ("grid-row", "start end"),
+    ("grid-template", "rows columns areas"),
+    ("list-style", "type position image"),
+    ("mask", "image position size repeat origin clip mode composite"),
+    ("offset", "position path distance rotate anchor"),
+    ("overflow", "x y"),
+    ("text-decoration", "line style color thickness"),
+    ("text-emphasis", "style color"),
+    ("-webkit-text-stroke", "width color"),
+  ] {
+    known[shorthand] = suffixes.words().map(suffix => "{shorthand}-{suffix}")
+  }
+
+  known.get_or_insert("font", []).push("line-height")
+  known
+}
+
+fn add_prefixed(edit known: Map<Text, List<Text>>, shorthand: Str, suffixes: [Text]) {
+  known[shorthand] = suffixes.map(suffix => "{shorthand}-{suffix}")
+}
