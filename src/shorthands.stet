@@ -25,6 +25,8 @@ pub fn refuse_clashes(tracks: [Track]) fails Problem {
 
 fn longhands(property: Str) -> List<Text> {
   parts = shorthands.get(property) else return [property]
+
+  // allow(may-not-terminate): the table is fixed, and its shorthands only nest two deep.
   parts.flat_map(part => longhands(part))
 }
 
