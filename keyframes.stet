@@ -106,6 +106,8 @@ pub fn parallel(steps: [Timeline]) -> Timeline fails Problem {
     every step in steps { result.plays(step, 0) }
   }
 
+  claim if succeeds { result.duration.micros() == last_end(0s, steps) }
+
   stagger(0s, steps)
 }
 
@@ -115,10 +117,13 @@ pub fn stagger(gap: Duration, steps: [Timeline]) -> Timeline fails Problem {
     every i, step in steps { result.plays(step, gap.micros() * i) }
   }
 
+  claim if succeeds { result.duration.micros() == last_end(gap, steps) }
+
   if gap < 0s { fail :negative_wait(gap) }
 
   var whole = pause(0s)
   for index, step in steps {
+    invariant whole.duration.micros() == last_end(gap, steps[..index])
     invariant every i in 0..index { whole.plays(steps[i], gap.micros() * i) }
 
     whole.add(step, offset: gap * index)
@@ -187,3 +192,10 @@ spec fn Timeline.plays(self, step: Timeline, micros: Int) -> Bool {
 }
 
 spec fn micros_in(steps: [Timeline]) -> Int { steps.sum(step => step.duration.micros()) }
+
+// The microsecond by which all of a stagger's steps have ended.
+spec fn last_end(gap: Duration, steps: [Timeline]) -> Int {
+  last = steps.last() else return 0
+  earlier = steps[..steps.size - 1]
+  max(last_end(gap, earlier), gap.micros() * earlier.size + last.duration.micros())
+}

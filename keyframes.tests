@@ -40,6 +40,9 @@ test "time can't stand still in a change, or run backward" {
   expect fade_in("a", -1s) fails :duration_not_positive(_)
   expect pause(-1us) fails :negative_wait(_)
   expect stagger(-1us, []) fails :negative_wait(_)
+
+  var timeline = pause(1s)
+  expect timeline.add(pause(1s), offset: -1us) fails :negative_wait(_)
 }
 
 test "a timeline that's too long is refused, and not clamped" {
