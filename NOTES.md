@@ -13,3 +13,14 @@
 5. Each change keeps its own easing.
 6. Elements with identical tracks share one definition, and all of them share one duration.
 7. No name or value that I pass in can break the rest of the style sheet.
+
+## Other rules
+- Times are whole microseconds. A change takes at least one, and a timeline at most 10^18.
+- A pause at the end of a timeline counts toward its duration, and the last values stay once it has ended.
+- A timeline with no changes gives an empty style sheet.
+- Percentages are rounded to the fewest decimals that tell all the timeline's microseconds apart, and trailing zeros are dropped.
+- A definition is one `@keyframes` rule for one property. They're numbered in the order that they're first needed, and each element has a rule of its own that lists them.
+- Spaces around a selector, a property or a value are dropped. A property's case is ignored, unless it's a custom one. Values are compared as text, so `0` isn't `0px`.
+- A selector or a value can't have a comment, a brace outside a string, `</style`, `!important`, or an escape outside a string for anything but a digit or punctuation. A selector can't be a list.
+- `animation` and the `animation-` properties can't be changed.
+- A shorthand and one of its parts are refused on one element even if they change at different times, since every track spans the whole timeline.
