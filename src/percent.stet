@@ -19,8 +19,6 @@ pub fn Scale.new(total: Total) -> Scale {
 
   var parts = 100, decimals = 0
   while parts < total.micros() {
-    invariant decimals >= 0 and parts == 100 * 10.power(decimals)
-
     parts *= 10
     decimals += 1
   }

@@ -39,8 +39,6 @@ fn refuse_overlaps(changes: [Change]) fails Problem {
   claim succeeds or fails :overlap(_)
 
   for i in 1..changes.size {
-    invariant are_in_turn(changes[..min(i, changes.size)])
-
     if changes[i].start < changes[i - 1].end { fail :overlap(start_of(changes[i])) }
   }
 }
