@@ -46,6 +46,17 @@ pub fn change(
       and identical(only.easing, easing)
   }
 
+  claim if succeeds and result.changes is [only] {
+    only.element == element.trim()
+      and only.property == syntax.canonical_property(property)
+      and only.to == to.trim()
+      and if from is some(value) {
+        only.from is some(kept) and kept == value.trim()
+      } else {
+        only.from is none
+      }
+  }
+
   if duration <= 0s { fail :duration_not_positive(duration) }
   if duration > longest_total { fail :too_long }
 
