@@ -24,3 +24,4 @@
 - A selector or a value can't have a comment, a brace outside a string, `</style`, `!important`, or an escape outside a string for anything but a digit or punctuation. A selector can't be a list.
 - `animation` and the `animation-` properties can't be changed.
 - A shorthand and one of its parts are refused on one element even if they change at different times, since every track spans the whole timeline.
+- A shorthand's parts include what it only resets, as `border` does `border-image`. Those of `all` are every property but `direction`, `unicode-bidi` and the custom ones.

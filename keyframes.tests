@@ -195,12 +195,19 @@ test "a shorthand can't share an element with anything else that sets one of its
     ("background", "background-position-x"),
     ("padding-inline", "padding-inline-end"),
     ("font", "line-height"),
+    ("all", "opacity"),
+    ("ALL", "margin"),
+    ("border", "border-image"),
+    ("border", "border-image-width"),
+    ("font", "font-size-adjust"),
+    ("font", "font-variant-caps"),
+    ("mask", "mask-border-slice"),
+    ("scroll-margin-block", "scroll-margin-block-end"),
+    ("white-space", "text-wrap"),
   ] {
-    expect sequence([grow("a", first), grow("a", second)]).css("x") fails :shorthand_clash(
-      "a",
-      _,
-      _,
-    )
+    steps = [grow("a", first), grow("a", second)]
+    expect sequence(steps).css("x") fails :shorthand_clash("a", _, _)
+    expect sequence(steps.reversed()).css("x") fails :shorthand_clash("a", _, _)
     expect sequence([grow("a", first), grow("b", second)]).css("x") succeeds
   }
 }
@@ -212,6 +219,11 @@ test "properties that only look related don't clash" {
     ("border", "border-radius"),
     ("border-width", "border-color"),
     ("outline", "outline-offset"),
+    ("border-top", "border-image"),
+    ("font", "font-palette"),
+    ("all", "--x"),
+    ("all", "direction"),
+    ("all", "unicode-bidi"),
   ] {
     expect parallel([grow("a", first), grow("a", second)]).css("x") succeeds
   }

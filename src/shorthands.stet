@@ -10,10 +10,16 @@ const corners: List<Text> = ["top-left", "top-right", "bottom-right", "bottom-le
 const line_parts: List<Text> = ["width", "style", "color"]
 const ends: List<Text> = ["start", "end"]
 
-// What each shorthand stands for. Some of those are shorthands in turn.
+// What each shorthand sets, including what it can only reset, as border does border-image. Some of
+// those are shorthands in turn.
 const shorthands: Map<Text, List<Text>> = known_shorthands()
 
 pub fn refuse_clashes(tracks: [Track]) fails Problem {
+  refuse_shared_longhands(tracks)
+  refuse_clashes_with_all(tracks)
+}
+
+fn refuse_shared_longhands(tracks: [Track]) fails Problem {
   var setters = Map<(Text, Text), Text>()
   for track in tracks {
     for longhand in longhands(track.property) {
@@ -21,6 +27,24 @@ pub fn refuse_clashes(tracks: [Track]) fails Problem {
       if setter != track.property { fail :shorthand_clash(track.element, setter, track.property) }
     }
   }
+}
+
+// `all` isn't in the table, since it also sets the properties that this package has never heard of.
+fn refuse_clashes_with_all(tracks: [Track]) fails Problem {
+  var elements = Set<Text>()
+  for track in tracks {
+    if track.property == "all" { elements.add(track.element) }
+  }
+
+  for track in tracks {
+    if elements.has(track.element) and is_part_of_all(track.property) {
+      fail :shorthand_clash(track.element, "all", track.property)
+    }
+  }
+}
+
+fn is_part_of_all(property: Str) -> Bool {
+  property is not "all" | "direction" | "unicode-bidi" and not property.starts_with("--")
 }
 
 fn longhands(property: Str) -> List<Text> {
@@ -37,6 +61,8 @@ fn known_shorthands() -> Map<Text, List<Text>> {
   known["columns"] = ["column-width", "column-count"]
   known["flex-flow"] = ["flex-direction", "flex-wrap"]
   known["grid-area"] = ["grid-row", "grid-column"]
+  known["contain-intrinsic-size"] = ["contain-intrinsic-width", "contain-intrinsic-height"]
+  known["white-space"] = ["white-space-collapse", "text-wrap-mode"]
   known["border-radius"] = corners.map(corner => "border-{corner}-radius")
   for part in line_parts {
     known["border-{part}"] = sides.map(side => "border-{side}-{part}")
@@ -55,7 +81,7 @@ fn known_shorthands() -> Map<Text, List<Text>> {
   }
 
   for axis in ["inline", "block"] {
-    for box in ["inset", "margin", "padding", "border"] {
+    for box in ["inset", "margin", "padding", "border", "scroll-margin", "scroll-padding"] {
       add_prefixed(edit known, "{box}-{axis}", ends)
     }
 
@@ -69,24 +95,38 @@ fn known_shorthands() -> Map<Text, List<Text>> {
     ("background", "color image position size repeat origin clip attachment"),
     ("background-position", "x y"),
     ("border-image", "source slice width outset repeat"),
+    ("container", "name type"),
     ("flex", "grow shrink basis"),
-    ("font", "style variant weight stretch size family variation-settings"),
+    ("font", "style variant weight stretch size family"),
+    ("font-synthesis", "weight style small-caps"),
+    ("font-variant", "alternates caps east-asian emoji ligatures numeric position"),
     ("grid", "template auto-rows auto-columns auto-flow"),
     ("grid-column", "start end"),
     ("grid-row", "start end"),
     ("grid-template", "rows columns areas"),
     ("list-style", "type position image"),
-    ("mask", "image position size repeat origin clip mode composite"),
+    ("marker", "start mid end"),
+    ("mask", "image position size repeat origin clip mode composite border"),
+    ("mask-border", "source slice width outset repeat mode"),
     ("offset", "position path distance rotate anchor"),
     ("overflow", "x y"),
+    ("overscroll-behavior", "x y"),
     ("text-decoration", "line style color thickness"),
     ("text-emphasis", "style color"),
+    ("text-wrap", "mode style"),
+    ("transition", "property duration timing-function delay behavior"),
     ("-webkit-text-stroke", "width color"),
   ] {
     known[shorthand] = suffixes.words().map(suffix => "{shorthand}-{suffix}")
   }
 
-  known.get_or_insert("font", []).push("line-height")
+  known.get_or_insert("border", []).push("border-image")
+
+  resets =
+    "feature-settings kerning language-override optical-sizing size-adjust variation-settings"
+  edit font = known.get_or_insert("font", [])
+  font.push("line-height")
+  font.append(resets.words().map(suffix => "font-{suffix}"))
   known
 }
 
