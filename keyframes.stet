@@ -97,7 +97,10 @@ pub fn sequence(steps: [Timeline]) -> Timeline fails Problem {
   claim succeeds == (micros_in(steps) <= longest_total.micros())
   claim if succeeds {
     result.duration.micros() == micros_in(steps)
-      and every i, step in steps { result.plays(step, micros_in(steps[..i])) }
+      and result.changes.size == changes_in(steps)
+      and every i, step in steps {
+        result.plays(step, changes_in(steps[..i]), micros_in(steps[..i]))
+      }
   }
 
   var whole = pause(0s)
@@ -112,8 +115,10 @@ pub fn sequence(steps: [Timeline]) -> Timeline fails Problem {
 
 // Starts all the steps at once, and lasts as long as the longest.
 pub fn parallel(steps: [Timeline]) -> Timeline fails Problem {
+  claim succeeds
   claim if succeeds {
-    every step in steps { result.plays(step, 0) }
+    result.changes.size == changes_in(steps)
+      and every i, step in steps { result.plays(step, changes_in(steps[..i]), 0) }
   }
 
   claim if succeeds { result.duration.micros() == last_end(0s, steps) }
@@ -123,8 +128,10 @@ pub fn parallel(steps: [Timeline]) -> Timeline fails Problem {
 
 // Starts each step one gap after the one before it starts, and lasts until all have ended.
 pub fn stagger(gap: Duration, steps: [Timeline]) -> Timeline fails Problem {
+  claim succeeds == (gap >= 0s and last_end(gap, steps) <= longest_total.micros())
   claim if succeeds {
-    every i, step in steps { result.plays(step, gap.micros() * i) }
+    result.changes.size == changes_in(steps)
+      and every i, step in steps { result.plays(step, changes_in(steps[..i]), gap.micros() * i) }
   }
 
   claim if succeeds { result.duration.micros() == last_end(gap, steps) }
@@ -132,7 +139,11 @@ pub fn stagger(gap: Duration, steps: [Timeline]) -> Timeline fails Problem {
   if gap < 0s { fail :negative_wait(gap) }
 
   var whole = pause(0s)
-  for index, step in steps { whole.add(step, offset: gap * index) }
+  for index, step in steps {
+    invariant whole.duration.micros() == last_end(gap, steps[..index])
+
+    whole.add(step, offset: gap * index)
+  }
 
   whole
 }
@@ -143,7 +154,9 @@ pub fn Timeline.add(edit self, step: Timeline, offset: Duration) fails Problem {
   claim if fails { identical(self, old self) }
   claim if succeeds {
     @duration == max(old @duration, offset + step.duration)
-      and identical(@changes, old @changes + step.changes.map(placed => placed.delayed(offset)))
+      and @changes.size == old @changes.size + step.changes.size
+      and identical(@changes[..old @changes.size], old @changes)
+      and @plays(step, old @changes.size, offset.micros())
   }
 
   if offset < 0s { fail :negative_wait(offset) }
@@ -189,12 +202,14 @@ pub fn Timeline.css(self, name: Str, repeat: Repeat = :times(1)) -> Text fails P
   sheet.write(@tracks(), @duration, name, repeat)
 }
 
-// Whether this timeline has each of a step's changes, later by some microseconds.
-spec fn Timeline.plays(self, step: Timeline, micros: Int) -> Bool {
-  every original in step.changes {
-    any placed in @changes { placed.is_delayed(original, micros) }
-  }
+// Whether this timeline's changes, from an index on, are a step's, later by some microseconds. Each
+// has an index of its own, so two equal changes can't be kept as one.
+spec fn Timeline.plays(self, step: Timeline, index: Int, micros: Int) -> Bool {
+  0 <= index <= @changes.size - step.changes.size
+    and every i, original in step.changes { @changes[index + i].is_delayed(original, micros) }
 }
+
+spec fn changes_in(steps: [Timeline]) -> Int { steps.sum(step => step.changes.size) }
 
 spec fn micros_in(steps: [Timeline]) -> Int { steps.sum(step => step.duration.micros()) }
 

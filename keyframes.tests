@@ -29,6 +29,12 @@ test "a step can be added before the end" {
   expect timeline.times() == ["a 0-1000", "b 800-1800"]
 }
 
+test "a timeline can be added to itself" {
+  var timeline = fade_in("a", 1s)
+  timeline.add(timeline, offset: 2s)
+  expect timeline.times() == ["a 0-1000", "a 2000-3000"]
+}
+
 test "an empty group takes no time" {
   expect sequence([]).duration == 0s
   expect parallel([]).duration == 0s
@@ -50,6 +56,7 @@ test "a timeline that's too long is refused, and not clamped" {
   expect sequence([pause(longest_total), pause(1us)]) fails :too_long
   expect stagger(longest_total, [pause(0s), pause(0s), pause(0s)]) fails :too_long
   expect fade_in("a", longest_total + 1us) fails :too_long
+  expect pause(longest_total + 1us) fails :too_long
 }
 
 fn slide(from: Str?, to: Str, easing: Easing = :ease) -> Timeline {
