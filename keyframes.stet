@@ -184,6 +184,12 @@ pub fn Timeline.tracks(self) -> List<Track> fails Problem {
     every track in result { track.holds_between(@changes) }
   }
 
+  claim if succeeds {
+    every track in result { track.waits_for_first_of(@changes) }
+  }
+
+  claim if succeeds { tracks.are_distinct(result) }
+
   var built = List<Track>()
   for _, group in @changes.group_by(placed => (placed.element, placed.property)) {
     built.push(Track.new(group, @duration))

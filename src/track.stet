@@ -24,6 +24,7 @@ pub fn Track.new(take changes: List<Change>, total: Duration) -> Track fails Pro
   }
 
   claim if succeeds { only_move_during(old changes, result.stops) }
+  claim if succeeds { wait_for_first_of(old changes, result.stops) }
 
   changes.sort_by_int(change => change.start.micros())
   refuse_overlaps(changes)
@@ -54,6 +55,7 @@ fn stops_for(changes: [Change], total: Duration) -> List<Stop> fails Problem {
   }
 
   claim if succeeds { only_move_during(changes, result) }
+  claim if succeeds { wait_for(changes[0], result) }
 
   first_value = changes[0].from else fail :no_start_value(start_of(changes[0]))
 
@@ -131,6 +133,17 @@ spec fn only_move_during(changes: [Change], stops: [Stop]) -> Bool {
   }
 }
 
+// Whether the value is the one that a change starts from, all the way until that change starts.
+spec fn wait_for(change: Change, stops: [Stop]) -> Bool {
+  every stop in stops { stop.time > change.start or change.from == stop.value }
+}
+
+spec fn wait_for_first_of(changes: [Change], stops: [Stop]) -> Bool {
+  any first in changes {
+    wait_for(first, stops) and every other in changes { first.start <= other.start }
+  }
+}
+
 spec fn Track.is_for(self, change: Change) -> Bool {
   @element == change.element and @property == change.property
 }
@@ -141,6 +154,17 @@ pub spec fn Track.plays(self, change: Change) -> Bool {
 
 pub spec fn Track.holds_between(self, changes: [Change]) -> Bool {
   only_move_during(changes.filter(change => @is_for(change)), @stops)
+}
+
+pub spec fn Track.waits_for_first_of(self, changes: [Change]) -> Bool {
+  wait_for_first_of(changes.filter(change => @is_for(change)), @stops)
+}
+
+// Whether no property of an element has two tracks.
+pub spec fn are_distinct(tracks: [Track]) -> Bool {
+  every j, b in tracks {
+    every a in tracks[..j] { a.element != b.element or a.property != b.property }
+  }
 }
 
 // Whether there's no instant at which two changes drive the same property of an element.
