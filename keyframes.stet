@@ -169,6 +169,7 @@ pub fn Timeline.add(edit self, step: Timeline, offset: Duration) fails Problem {
 // Returns a track for each property of each element, in the order that they were first mentioned.
 // Every track spans the whole timeline.
 pub fn Timeline.tracks(self) -> List<Track> fails Problem {
+  claim succeeds == @is_sound()
   claim if succeeds {
     every track in result { tracks.increase_from_zero_to(@duration, track.stops) }
   }
@@ -190,11 +191,7 @@ pub fn Timeline.tracks(self) -> List<Track> fails Problem {
 
   claim if succeeds { tracks.are_distinct(result) }
 
-  var built = List<Track>()
-  for _, group in @changes.group_by(placed => (placed.element, placed.property)) {
-    built.push(Track.new(group, @duration))
-  }
-
+  built = tracks.build(@changes, @duration)
   shorthands.refuse_clashes(built)
   built
 }
@@ -206,6 +203,22 @@ pub fn Timeline.css(self, name: Str, repeat: Repeat = :times(1)) -> Text fails P
   if @changes.is_empty() { return "" }
 
   sheet.write(@tracks(), @duration, name, repeat)
+}
+
+// Composing can't hide an overlap, even between changes that are equal in every way.
+pub proof fn no_step_plays_beside_itself(step: Timeline) {
+  require not step.changes.is_empty()
+
+  claim if parallel([step, step]) returns both { not both.is_sound() }
+}
+
+// Whether keyframes can play this timeline.
+spec fn Timeline.is_sound(self) -> Bool {
+  tracks.are_playable(@changes) and every a in @changes {
+    every b in @changes {
+      a.element != b.element or not shorthands.clash(a.property, b.property)
+    }
+  }
 }
 
 // Whether this timeline's changes, from an index on, are a step's, later by some microseconds. Each

@@ -14,29 +14,86 @@ const ends: List<Text> = ["start", "end"]
 // those are shorthands in turn.
 const shorthands: Map<Text, List<Text>> = known_shorthands()
 
+// The longhands that each shorthand comes down to.
+const expansions: Map<Text, List<Text>> = Map.of(shorthands.keys(), name => (name, expand(name)))
+
 pub fn refuse_clashes(tracks: [Track]) fails Problem {
+  claim succeeds == every a in tracks {
+    every b in tracks { a.element != b.element or not clash(a.property, b.property) }
+  }
+
+  claim succeeds or fails :shorthand_clash(_, _, _)
+
   refuse_shared_longhands(tracks)
   refuse_clashes_with_all(tracks)
 }
 
 fn refuse_shared_longhands(tracks: [Track]) fails Problem {
+  claim succeeds == every a in tracks {
+    every b in tracks {
+      a.element != b.element or not share_a_longhand(a.property, b.property)
+    }
+  }
+
+  claim succeeds or fails :shorthand_clash(_, _, _)
+
   var setters = Map<(Text, Text), Text>()
-  for track in tracks {
-    for longhand in longhands(track.property) {
+  for index, track in tracks {
+    invariant are_recorded(tracks[..index], setters) and come_from(tracks, setters)
+
+    parts = longhands(track.property)
+    for count, longhand in parts {
+      invariant are_recorded(tracks[..index], setters) and come_from(tracks, setters)
+      invariant every part in parts[..count] {
+        setters.get((track.element, part)) == track.property
+      }
+
       setter = setters.get_or_insert((track.element, longhand), track.property)
       if setter != track.property { fail :shorthand_clash(track.element, setter, track.property) }
     }
   }
 }
 
+spec fn are_recorded(tracks: [Track], setters: Map<(Text, Text), Text>) -> Bool {
+  every track in tracks {
+    every part in longhands_of(track.property) {
+      setters.get((track.element, part)) == track.property
+    }
+  }
+}
+
+spec fn come_from(tracks: [Track], setters: Map<(Text, Text), Text>) -> Bool {
+  every key, setter in setters {
+    longhands_of(setter).has(key.1)
+      and any track in tracks { track.element == key.0 and track.property == setter }
+  }
+}
+
 // `all` isn't in the table, since it also sets the properties that this package has never heard of.
 fn refuse_clashes_with_all(tracks: [Track]) fails Problem {
+  claim succeeds == every a in tracks {
+    every b in tracks {
+      a.element != b.element or a.property != "all" or not is_part_of_all(b.property)
+    }
+  }
+
+  claim succeeds or fails :shorthand_clash(_, _, _)
+
   var elements = Set<Text>()
-  for track in tracks {
+  for index, track in tracks {
+    invariant every seen in tracks[..index] { seen.property != "all" or elements.has(seen.element) }
+    invariant every element in elements {
+      any seen in tracks { seen.element == element and seen.property == "all" }
+    }
+
     if track.property == "all" { elements.add(track.element) }
   }
 
-  for track in tracks {
+  for index, track in tracks {
+    invariant every seen in tracks[..index] {
+      not (elements.has(seen.element) and is_part_of_all(seen.property))
+    }
+
     if elements.has(track.element) and is_part_of_all(track.property) {
       fail :shorthand_clash(track.element, "all", track.property)
     }
@@ -48,10 +105,31 @@ fn is_part_of_all(property: Str) -> Bool {
 }
 
 fn longhands(property: Str) -> List<Text> {
+  claim result == longhands_of(property)
+
+  expansions.get(property) else return [property]
+}
+
+// Whether two different properties set the same thing, by the table or because the first is `all`.
+pub spec fn clash(first: Text, second: Text) -> Bool {
+  share_a_longhand(first, second) or (first == "all" and is_part_of_all(second))
+}
+
+spec fn share_a_longhand(first: Text, second: Text) -> Bool {
+  first != second and any longhand in longhands_of(first) { longhands_of(second).has(longhand) }
+}
+
+spec fn longhands_of(property: Text) -> [Text] {
+  opaque
+
+  if expansions.get(property) is some(parts) { parts } else { [property] }
+}
+
+fn expand(property: Str) -> List<Text> {
   parts = shorthands.get(property) else return [property]
 
   // allow(may-not-terminate): the table is fixed, and its shorthands only nest two deep.
-  parts.flat_map(part => longhands(part))
+  parts.flat_map(part => expand(part))
 }
 
 fn known_shorthands() -> Map<Text, List<Text>> {

@@ -1,4 +1,4 @@
-// Builds the stops of one property of one element.
+// Builds the stops of each property of each element.
 import ./change { Change }
 import ./easing { Easing }
 import ./problem { Place, Problem }
@@ -8,23 +8,66 @@ pub data Stop { time: Duration, value: Text, easing: Easing? = none }
 
 pub data Track { element: Text, property: Text, stops: List<Stop> }
 
-// The changes may be in any order, and are all to the same property of the same element.
-pub fn Track.new(take changes: List<Change>, total: Duration) -> Track fails Problem {
-  require not changes.is_empty()
+// Returns a track for each property of each element, in the order that they're first mentioned.
+pub fn build(changes: [Change], total: Duration) -> List<Track> fails Problem {
   proved require every change in changes { change.end <= total }
 
-  claim (fails :overlap(_)) == not are_apart(old changes)
+  claim succeeds == are_playable(changes)
+  claim if succeeds { are_distinct(result) }
   claim if succeeds {
-    any change in old changes { result.is_for(change) }
+    every change in changes {
+      any track in result { track.is_for(change) }
+    }
   }
 
-  claim if succeeds { increase_from_zero_to(total, result.stops) }
   claim if succeeds {
-    every change in old changes { has_segment_for(result.stops, change) }
+    every track in result {
+      track.follows(changes_to(track.element, track.property, changes), total)
+    }
+  }
+
+  groups = changes.group_by(change => (change.element, change.property))
+  prove every key, group in groups { identical(group, changes_to(key.0, key.1, changes)) }
+
+  proof playable_by_groups(changes, groups)
+  spec entries = groups.entry_list()
+
+  var built = List<Track>()
+  for _, group in groups {
+    invariant built.size + _rest.size() == entries.size
+    invariant every i, track in built {
+      track.element == entries[i].key.0
+        and track.property == entries[i].key.1
+        and track.follows(entries[i].value, total)
+    }
+
+    invariant every entry in entries[..built.size] { are_playable(entry.value) }
+
+    built.push(Track.new(group, total))
+  }
+
+  prove every i, entry in entries {
+    built[i].element == entry.key.0 and built[i].property == entry.key.1
+  }
+
+  built
+}
+
+// The changes may be in any order, and are all to the same property of the same element.
+fn Track.new(take changes: List<Change>, total: Duration) -> Track fails Problem {
+  require not changes.is_empty()
+  proved require every change in changes { change.end <= total }
+  proved require every change in changes { have_same_target(change, changes[0]) }
+
+  claim succeeds == are_playable(old changes)
+  claim (fails :overlap(_)) == not are_apart(old changes)
+  claim if succeeds {
+    every change in old changes { result.plays(change) }
   }
 
   claim if succeeds { only_move_during(old changes, result.stops) }
   claim if succeeds { wait_for_first_of(old changes, result.stops) }
+  claim if succeeds { result.follows(old changes, total) }
 
   changes.sort_by_int(change => change.start.micros())
   refuse_overlaps(changes)
@@ -48,6 +91,9 @@ fn stops_for(changes: [Change], total: Duration) -> List<Stop> fails Problem {
   require not changes.is_empty()
   proved require are_in_turn(changes), every change in changes { change.end <= total }
 
+  claim succeeds
+    == (changes[0].from is not none
+      and every i in 1..changes.size { can_follow(changes[i - 1], changes[i]) })
   claim never (fails :overlap(_))
   claim if succeeds { increase_from_zero_to(total, result) }
   claim if succeeds {
@@ -176,4 +222,60 @@ pub spec fn never_collide(changes: [Change]) -> Bool {
         or min(a.end, b.end) <= max(a.start, b.start)
     }
   }
+}
+
+// Whether each change either says what it starts from, or has an earlier one to continue from.
+pub spec fn have_start_values(changes: [Change]) -> Bool {
+  every change in changes {
+    change.from is not none or any earlier in changes {
+      have_same_target(earlier, change) and earlier.start < change.start
+    }
+  }
+}
+
+// Whether no property has to have two values at one instant.
+pub spec fn agree_where_they_touch(changes: [Change]) -> Bool {
+  every a in changes {
+    every b in changes { not have_same_target(a, b) or can_follow(a, b) }
+  }
+}
+
+spec fn can_follow(first: Change, next: Change) -> Bool {
+  first.end != next.start or next.from is none or next.from == first.to
+}
+
+spec fn have_same_target(a: Change, b: Change) -> Bool {
+  a.element == b.element and a.property == b.property
+}
+
+pub spec fn are_playable(changes: [Change]) -> Bool {
+  opaque
+
+  never_collide(changes) and have_start_values(changes) and agree_where_they_touch(changes)
+}
+
+spec fn changes_to(element: Text, property: Text, changes: [Change]) -> [Change] {
+  changes.filter(change => change.element == element and change.property == property)
+}
+
+// All that's claimed of a track, given the changes to its own property of its own element.
+spec fn Track.follows(self, changes: [Change], total: Duration) -> Bool {
+  opaque
+
+  changes.size > 0
+    and increase_from_zero_to(total, @stops)
+    and only_move_during(changes, @stops)
+    and wait_for_first_of(changes, @stops)
+    and every change in changes { @plays(change) }
+}
+
+proof fn playable_by_groups(changes: [Change], groups: Map<(Text, Text), List<Change>>) {
+  require every key, group in groups { identical(group, changes_to(key.0, key.1, changes)) }
+  require every change in changes { groups.has((change.element, change.property)) }
+
+  claim never_collide(changes) == every _, group in groups { never_collide(group) }
+  claim have_start_values(changes) == every _, group in groups { have_start_values(group) }
+  claim agree_where_they_touch(changes)
+    == every _, group in groups { agree_where_they_touch(group) }
+  claim are_playable(changes) == every _, group in groups { are_playable(group) }
 }
