@@ -1,4 +1,5 @@
 // Turns times into percentages of a total duration.
+import ./numeral { denominator, is_numeral, numerator }
 
 // The finest scale that fits in an Int has 10^18 parts, and each microsecond needs one of them.
 // That's over 31,000 years.
@@ -10,7 +11,7 @@ pub type Total = Duration where 0s < it <= longest_total
 // Divides a total into a power of ten of equal parts, so that a number of parts is exactly a
 // decimal percentage. No part is longer than a microsecond, which is the least that two times can
 // differ by.
-pub type Scale { total: Total, parts: Int, decimals: Int }
+pub type Scale { pub readonly total: Total, parts: Int, decimals: Int }
   claim @parts >= @total.micros()
   claim @decimals >= 0 and @parts == 100 * 10.power(@decimals)
 
@@ -28,10 +29,23 @@ pub fn Scale.new(total: Total) -> Scale {
 
 // Returns the percentage at a time, such as "37.5%".
 pub fn Scale.percentage(self, time: Duration) -> Text {
+  require 0s <= time <= @total
+
+  claim marks(result, time, @total)
+
   position = @position(time)
-  one_percent = @parts / 100
-  number = "{position / one_percent}.{(position % one_percent).zero_pad(@decimals)}"
-  "{number.without_trailing_zeros()}%"
+  number = numeral.write(position, @decimals)
+  text = "{number}%"
+  prove number_in(text) == number
+  proof equal_fractions_are_as_near(
+    numerator(number),
+    100 * denominator(number),
+    position,
+    @parts,
+    time.micros(),
+    @total.micros(),
+  )
+  text
 }
 
 // Returns how many parts have passed at a time, to the nearest one.
@@ -39,6 +53,7 @@ fn Scale.position(self, time: Duration) -> Int {
   require 0s <= time <= @total
 
   claim 2 * (result * @total.micros() - time.micros() * @parts).abs() <= @total.micros()
+  claim 2 * (result * @total.micros() - time.micros() * @parts).abs() < @parts
   claim if time == 0s { result == 0 }
   claim if time == @total { result == @parts }
 
@@ -46,8 +61,78 @@ fn Scale.position(self, time: Duration) -> Int {
     else panic("a share fits as its whole does")
 }
 
-pub proof fn later_times_get_larger_percentages(scale: Scale, earlier: Duration, later: Duration) {
-  require 0s <= earlier < later <= scale.total
+// Whether a printed percentage of a total is nearer to a time than to any other microsecond, and
+// is exact at both ends.
+pub spec fn marks(text: [u8], time: Duration, total: Duration) -> Bool {
+  opaque
 
-  claim scale.position(earlier) < scale.position(later)
+  number = number_in(text)
+  text.last() == '%'
+    and is_numeral(number)
+    and is_near(numerator(number), 100 * denominator(number), time.micros(), total.micros())
+}
+
+spec fn is_near(part: Int, whole: Int, time: Int, total: Int) -> Bool {
+  2 * (part * total - time * whole).abs() < whole
+    and (time != 0 or part == 0)
+    and (time != total or part == whole)
+}
+
+// Whether one printed percentage is a smaller number than another.
+pub spec fn is_less(first: [u8], second: [u8]) -> Bool {
+  opaque
+
+  (a, b) = (number_in(first), number_in(second))
+  numerator(a) * denominator(b) < numerator(b) * denominator(a)
+}
+
+spec fn number_in(percentage: [u8]) -> [u8] { percentage[..max(percentage.size - 1, 0)] }
+
+pub proof fn later_times_get_larger_percentages(
+  first: [u8],
+  earlier: Duration,
+  second: [u8],
+  later: Duration,
+  total: Total,
+) {
+  require marks(first, earlier, total), marks(second, later, total), earlier < later
+
+  claim is_less(first, second) and first != second
+
+  (a, b) = (number_in(first), number_in(second))
+  near_fractions_keep_their_order(
+    numerator(a),
+    100 * denominator(a),
+    earlier.micros(),
+    numerator(b),
+    100 * denominator(b),
+    later.micros(),
+    total.micros(),
+  )
+}
+
+proof fn equal_fractions_are_as_near(a: Int, b: Int, c: Int, d: Int, time: Int, total: Int) {
+  require b > 0, d > 0, a * d == c * b, is_near(c, d, time, total)
+
+  claim is_near(a, b, time, total)
+
+  prove (a * total - time * b) * d == (c * total - time * d) * b
+}
+
+proof fn near_fractions_keep_their_order(
+  a: Int,
+  b: Int,
+  earlier: Int,
+  c: Int,
+  d: Int,
+  later: Int,
+  total: Int,
+) {
+  require total > 0, earlier < later, is_near(a, b, earlier, total), is_near(c, d, later, total)
+
+  claim a * d < c * b
+
+  prove 2 * a * total * d < (2 * earlier + 1) * b * d
+  prove (2 * earlier + 1) * b * d <= (2 * later - 1) * b * d
+  prove (2 * later - 1) * b * d < 2 * c * total * b
 }
