@@ -6,7 +6,7 @@ import ./src/change as changes
 import ./src/easing as easings
 import ./src/percent { longest_total }
 import ./src/problem
-import ./src/sheet
+import ./src/sheet { Sheet }
 import ./src/shorthands
 import ./src/syntax
 import ./src/track as tracks
@@ -199,10 +199,18 @@ pub fn Timeline.tracks(self) -> List<Track> fails Problem {
 // Returns a style sheet that plays the timeline. Its @keyframes rules are called NAME-1, NAME-2 and
 // so on, so each timeline on a page needs a name of its own.
 pub fn Timeline.css(self, name: Str, repeat: Repeat = :times(1)) -> Text fails Problem {
+  claim succeeds == (syntax.is_identifier(name) and @is_sound())
+  claim if succeeds and @changes.is_empty() { result == "" }
+  claim if succeeds and not @changes.is_empty() {
+    any written: Sheet {
+      written.plays(@tracks(), @duration) and result == written.text(name, repeat)
+    }
+  }
+
   if not syntax.is_identifier(name) { fail :bad_name(name) }
   if @changes.is_empty() { return "" }
 
-  sheet.write(@tracks(), @duration, name, repeat)
+  Sheet.new(@tracks(), @duration).text(name, repeat)
 }
 
 // Composing can't hide an overlap, even between changes that are equal in every way.

@@ -1,51 +1,109 @@
 // Writes tracks as a style sheet.
 import ./definition { Definition, Keyframe }
+import ./numeral
 import ./percent { Scale, Total }
 import ./track { Track }
 
 pub type PlayCount = Int where it >= 1
 pub type Repeat = times(PlayCount) | forever
 
-pub fn write(tracks: [Track], total: Total, name: Str, repeat: Repeat) -> Text {
+pub type Sheet {
+  definitions: List<Definition>,
+  chosen: List<Int>,            // The index of each track's definition.
+  rules: Map<Text, List<Int>>,  // The indexes of the definitions that each element plays.
+  milliseconds: Text,
+}
+
+pub fn Sheet.new(tracks: [Track], total: Total) -> Sheet {
   proved require every track in tracks {
     every stop in track.stops { 0s <= stop.time <= total }
   }
 
-  scale = Scale.new(total)
-  timing = "{milliseconds(total)}{iteration_count(repeat)} both"
+  claim result.plays(tracks, total)
 
-  var names = Map<Definition, Text>(), animations = Map<Text, List<Text>>()
-  for track in tracks {
-    unused_name = "{name}-{names.size + 1}"
-    shared_name =
-      names.get_or_insert(Definition.new(track.property, track.stops, scale), unused_name)
-    animations.get_or_insert(track.element, []).push("{shared_name} {timing}")
-  }
-
-  definitions =
-    names.map((definition, shared_name) => "@keyframes {shared_name} \{\n{body(definition)}}\n")
-
-  // Selectors aren't merged into lists, since a browser drops a whole list if it doesn't know one.
-  rules = animations.map((element, list) => "{element} \{\n  animation: {list.join(", ")};\n}\n")
-  (definitions + rules).join("\n")
+  (definitions, chosen) = share_definitions(tracks, Scale.new(total))
+  rules = list_by_element(tracks, chosen)
+  Sheet { definitions, chosen, rules, milliseconds: numeral.write(total.micros(), 3) }
 }
 
-fn body(definition: Definition) -> Text {
-  var text = ""
-  for keyframe in definition.keyframes {
-    text.add("  {keyframe.percentage} \{ {definition.property}: {keyframe.value};")
-    if keyframe.timing_function is some(function) {
-      text.add(" animation-timing-function: {function};")
+// Returns the distinct definitions in the order that they're first needed, and the index of each
+// track's.
+fn share_definitions(tracks: [Track], scale: Scale) -> (List<Definition>, List<Int>) {
+  proved require every track in tracks {
+    every stop in track.stops { 0s <= stop.time <= scale.total }
+  }
+
+  claim define(result.0, result.1, tracks, scale.total)
+  claim share(result.1, tracks)
+
+  var indexes = Map<Definition, Int>(), chosen = List<Int>()
+  for count, track in tracks {
+    invariant chosen.size == count
+    invariant every i, entry in indexes.entry_list() { entry.value == i and chosen.has(i) }
+    invariant every i, index in chosen {
+      0 <= index < indexes.size and indexes.entry_list()[index].key.shows(tracks[i], scale.total)
     }
 
-    text.add(" }\n")
+    invariant every i, index in chosen {
+      indexes.get(Definition.new(tracks[i].property, tracks[i].stops, scale)) == index
+    }
+
+    unused = indexes.size
+    chosen.push(indexes.get_or_insert(Definition.new(track.property, track.stops, scale), unused))
   }
 
-  text
+  // `keys()` would copy every keyframe.
+  spec keys = indexes.keys()
+  var definitions = List<Definition>()
+  for (definition, _) in take indexes.into_list() { definitions.push(definition) }
+  prove identical(definitions, keys)
+
+  (definitions, chosen)
 }
 
-fn milliseconds(duration: Total) -> Text {
-  "{duration.ms()}.{(duration.micros() % 1000).zero_pad(3)}ms".without_trailing_zeros()
+fn list_by_element(tracks: [Track], chosen: [Int]) -> Map<Text, List<Int>> {
+  require chosen.size == tracks.size
+
+  claim assign(result, chosen, tracks)
+
+  var rules = Map<Text, List<Int>>()
+  for i, track in tracks {
+    invariant every seen in tracks[..i] { rules.has(seen.element) }
+    invariant every element, indexes in rules {
+      indexes.size > 0 and indexes == played_by(element, chosen, tracks[..i])
+    }
+
+    rules.get_or_insert(track.element, []).push(chosen[i])
+  }
+
+  rules
+}
+
+pub fn Sheet.text(self, name: Str, repeat: Repeat) -> Text {
+  var text = ""
+  for index, definition in @definitions {
+    text.add("@keyframes {name}-{index + 1} \{\n")
+    for keyframe in definition.keyframes { add_keyframe(edit text, definition.property, keyframe) }
+    text.add("}\n\n")
+  }
+
+  // Selectors aren't merged into lists, since a browser drops a whole list if it doesn't know one.
+  timing = "{@milliseconds}ms{iteration_count(repeat)} both"
+  rules = @rules.map((element, indexes) => {
+    animations = indexes.map(index => "{name}-{index + 1} {timing}")
+    "{element} \{\n  animation: {animations.join(", ")};\n}\n"
+  })
+
+  text + rules.join("\n")
+}
+
+fn add_keyframe(edit text: Text, property: Str, keyframe: Keyframe) {
+  text.add("  {keyframe.percentage} \{ {property}: {keyframe.value};")
+  if keyframe.timing_function is some(function) {
+    text.add(" animation-timing-function: {function};")
+  }
+
+  text.add(" }\n")
 }
 
 fn iteration_count(repeat: Repeat) -> Text {
@@ -54,4 +112,52 @@ fn iteration_count(repeat: Repeat) -> Text {
     :times(count) => " {count}"
     :forever => " infinite"
   }
+}
+
+// The claims above are written in these terms.
+
+pub spec fn Sheet.plays(self, tracks: [Track], total: Duration) -> Bool {
+  define(@definitions, @chosen, tracks, total)
+    and share(@chosen, tracks)
+    and assign(@rules, @chosen, tracks)
+    and numeral.is_numeral(@milliseconds)
+    and numeral.numerator(@milliseconds) * 1000
+      == total.micros() * numeral.denominator(@milliseconds)
+}
+
+// Whether each track has a definition that shows it, and there are no others.
+spec fn define(definitions: [Definition], chosen: [Int], tracks: [Track], total: Duration) -> Bool {
+  chosen.size == tracks.size
+    and (every index in 0..definitions.size { chosen.has(index) })
+    and every i, index in chosen {
+      0 <= index < definitions.size and definitions[index].shows(tracks[i], total)
+    }
+}
+
+// Whether identical tracks have the same definition.
+spec fn share(chosen: [Int], tracks: [Track]) -> Bool {
+  chosen.size == tracks.size and every i, a in tracks {
+    every j, b in tracks {
+      if a.property == b.property and identical(a.stops, b.stops) { chosen[i] == chosen[j] }
+    }
+  }
+}
+
+// Whether just the elements that have tracks have rules, and each lists just its own tracks, once.
+spec fn assign(rules: Map<Text, List<Int>>, chosen: [Int], tracks: [Track]) -> Bool {
+  chosen.size == tracks.size
+    and (every track in tracks { rules.has(track.element) })
+    and every element, indexes in rules {
+      indexes.size > 0 and indexes == played_by(element, chosen, tracks)
+    }
+}
+
+spec fn played_by(element: Text, chosen: [Int], tracks: [Track]) -> [Int] {
+  require chosen.size >= tracks.size
+
+  claim result.size == 0 or any track in tracks { track.element == element }
+
+  last = tracks.last() else return []
+  earlier = played_by(element, chosen, tracks[..tracks.size - 1])
+  if last.element == element { earlier + [chosen[tracks.size - 1]] } else { earlier }
 }
