@@ -5,6 +5,7 @@ pub module
 import ./src/change as changes
 import ./src/easing as easings
 import ./src/percent { longest_total }
+import ./src/printer
 import ./src/problem
 import ./src/sheet { Sheet }
 import ./src/shorthands
@@ -18,8 +19,8 @@ pub type CurveY = easings.CurveY
 pub type StepCount = easings.StepCount
 pub type Track = tracks.Track
 pub type Stop = tracks.Stop
-pub type Repeat = sheet.Repeat
-pub type PlayCount = sheet.PlayCount
+pub type Repeat = printer.Repeat
+pub type PlayCount = printer.PlayCount
 pub type Problem = problem.Problem
 pub type Place = problem.Place
 
@@ -203,14 +204,14 @@ pub fn Timeline.css(self, name: Str, repeat: Repeat = :times(1)) -> Text fails P
   claim if succeeds and @changes.is_empty() { result == "" }
   claim if succeeds and not @changes.is_empty() {
     any written: Sheet {
-      written.plays(@tracks(), @duration) and result == written.text(name, repeat)
+      written.plays(@tracks(), @duration) and result == printer.sheet_text(written, name, repeat)
     }
   }
 
   if not syntax.is_identifier(name) { fail :bad_name(name) }
   if @changes.is_empty() { return "" }
 
-  Sheet.new(@tracks(), @duration).text(name, repeat)
+  printer.print(Sheet.new(@tracks(), @duration), name, repeat)
 }
 
 // Composing can't hide an overlap, even between changes that are equal in every way.

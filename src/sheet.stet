@@ -1,13 +1,10 @@
-// Writes tracks as a style sheet.
-import ./definition { Definition, Keyframe }
+// Lays tracks out as a style sheet, in which identical ones share a definition.
+import ./definition { Definition }
 import ./numeral
 import ./percent { Scale, Total }
 import ./track { Track }
 
-pub type PlayCount = Int where it >= 1
-pub type Repeat = times(PlayCount) | forever
-
-pub type Sheet {
+pub data Sheet {
   definitions: List<Definition>,
   chosen: List<Int>,            // The index of each track's definition.
   rules: Map<Text, List<Int>>,  // The indexes of the definitions that each element plays.
@@ -77,41 +74,6 @@ fn list_by_element(tracks: [Track], chosen: [Int]) -> Map<Text, List<Int>> {
   }
 
   rules
-}
-
-pub fn Sheet.text(self, name: Str, repeat: Repeat) -> Text {
-  var text = ""
-  for index, definition in @definitions {
-    text.add("@keyframes {name}-{index + 1} \{\n")
-    for keyframe in definition.keyframes { add_keyframe(edit text, definition.property, keyframe) }
-    text.add("}\n\n")
-  }
-
-  // Selectors aren't merged into lists, since a browser drops a whole list if it doesn't know one.
-  timing = "{@milliseconds}ms{iteration_count(repeat)} both"
-  rules = @rules.map((element, indexes) => {
-    animations = indexes.map(index => "{name}-{index + 1} {timing}")
-    "{element} \{\n  animation: {animations.join(", ")};\n}\n"
-  })
-
-  text + rules.join("\n")
-}
-
-fn add_keyframe(edit text: Text, property: Str, keyframe: Keyframe) {
-  text.add("  {keyframe.percentage} \{ {property}: {keyframe.value};")
-  if keyframe.timing_function is some(function) {
-    text.add(" animation-timing-function: {function};")
-  }
-
-  text.add(" }\n")
-}
-
-fn iteration_count(repeat: Repeat) -> Text {
-  match repeat {
-    :times(1) => ""
-    :times(count) => " {count}"
-    :forever => " infinite"
-  }
 }
 
 // The claims above are written in these terms.
