@@ -3,6 +3,7 @@
 pub module
 
 import ./src/change as changes
+import ./src/containment
 import ./src/easing as easings
 import ./src/percent { longest_total }
 import ./src/printer
@@ -28,6 +29,7 @@ pub type Place = problem.Place
 pub type Timeline { pub readonly changes: List<Change>, pub readonly duration: Duration }
   claim 0s <= @duration <= longest_total
   claim every placed in @changes { placed.end <= @duration }
+  claim every placed in @changes { placed.is_contained() }
 
 // Changes a property of the element that a CSS selector names. With `from: none`, it starts from
 // where the property's last change ended.
@@ -39,6 +41,13 @@ pub fn change(
   duration: Duration,
   easing: Easing = :ease,
 ) -> Timeline fails Problem {
+  claim succeeds
+    == (0s < duration <= longest_total
+      and syntax.is_selector(element.trim())
+      and syntax.is_property(syntax.canonical_property(property))
+      and (if from is some(value) { syntax.is_self_contained(value.trim()) } else { true })
+      and syntax.is_self_contained(to.trim()))
+
   claim if succeeds {
     result.duration == duration
       and result.changes is [only]
@@ -191,6 +200,9 @@ pub fn Timeline.tracks(self) -> List<Track> fails Problem {
   }
 
   claim if succeeds { tracks.are_distinct(result) }
+  claim if succeeds {
+    every track in result { track.is_contained() }
+  }
 
   built = tracks.build(@changes, @duration)
   shorthands.refuse_clashes(built)
@@ -201,10 +213,13 @@ pub fn Timeline.tracks(self) -> List<Track> fails Problem {
 // so on, so each timeline on a page needs a name of its own.
 pub fn Timeline.css(self, name: Str, repeat: Repeat = :times(1)) -> Text fails Problem {
   claim succeeds == (syntax.is_identifier(name) and @is_sound())
+  claim if succeeds { containment.is_one_word(name) }
   claim if succeeds and @changes.is_empty() { result == "" }
   claim if succeeds and not @changes.is_empty() {
     any written: Sheet {
-      written.plays(@tracks(), @duration) and result == printer.sheet_text(written, name, repeat)
+      written.plays(@tracks(), @duration)
+        and written.is_contained()
+        and result == printer.sheet_text(written, name, repeat)
     }
   }
 

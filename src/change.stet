@@ -1,3 +1,4 @@
+import ./containment { is_one_word, stays_in_place }
 import ./easing { Easing }
 
 // A change to one property of one element. Its times count from the start of its timeline.
@@ -19,4 +20,11 @@ pub spec fn Change.is_delayed(self, original: Change, micros: Int) -> Bool {
   @start.micros() == original.start.micros() + micros
     and @end.micros() == original.end.micros() + micros
     and identical(self, Change { ..original, start: @start, end: @end })
+}
+
+pub spec fn Change.is_contained(self) -> Bool {
+  stays_in_place(@element)
+    and is_one_word(@property)
+    and (if @from is some(from) { stays_in_place(from) } else { true })
+    and stays_in_place(@to)
 }

@@ -1,4 +1,5 @@
 // Lays tracks out as a style sheet, in which identical ones share a definition.
+import ./containment { is_one_word, stays_in_place }
 import ./definition { Definition }
 import ./numeral
 import ./percent { Scale, Total }
@@ -17,6 +18,7 @@ pub fn Sheet.new(tracks: [Track], total: Total) -> Sheet {
   }
 
   claim result.plays(tracks, total)
+  claim if (every track in tracks { track.is_contained() }) { result.is_contained() }
 
   (definitions, chosen) = share_definitions(tracks, Scale.new(total))
   rules = list_by_element(tracks, chosen)
@@ -85,6 +87,14 @@ pub spec fn Sheet.plays(self, tracks: [Track], total: Duration) -> Bool {
     and numeral.is_numeral(@milliseconds)
     and numeral.numerator(@milliseconds) * 1000
       == total.micros() * numeral.denominator(@milliseconds)
+}
+
+// Whether each of the caller's selectors, properties and values stays where it's printed.
+pub spec fn Sheet.is_contained(self) -> Bool {
+  (every element, _ in @rules { stays_in_place(element) }) and every definition in @definitions {
+    is_one_word(definition.property)
+      and every keyframe in definition.keyframes { stays_in_place(keyframe.value) }
+  }
 }
 
 // Whether each track has a definition that shows it, and there are no others.

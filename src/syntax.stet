@@ -1,6 +1,9 @@
 // Checks the pieces of CSS that a caller gives. These checks keep each piece in its place in the
 // style sheet. They don't know which properties exist, or which values each of them takes.
 import html/css_syntax
+import ./containment {
+  ends_well, follows_url, is_one_word, is_quoted, stays_in_place, string_ends_well, url_ends_well,
+}
 
 const quotes = ascii_set("\"'")
 const line_breaks = ascii_set("\n\r\x0c")
@@ -28,6 +31,8 @@ pub fn canonical_property(name: Str) -> Text {
 }
 
 pub fn is_identifier(text: Str) -> Bool {
+  claim if result { is_one_word(text) }
+
   first = text.trim_prefix("-").get(0) else return false
   not first.is_digit() and text != "--" and text.bytes.all(css_syntax.is_ident_byte)
 }
@@ -35,75 +40,137 @@ pub fn is_identifier(text: Str) -> Bool {
 // Whether text closes all that it opens, and can't end the declaration, the rule or the HTML
 // element that it's in. That also rules out `!important`, which makes a keyframe ignore a value.
 pub fn is_self_contained(text: [u8]) -> Bool {
+  claim if result { stays_in_place(text) }
+
   if text.is_empty() or text.lower_ascii().contains("</style") { return false }
 
-  var closers = List<u8>(), rest = text
-  while rest.first() is some(byte) {
-    decreases rest.size
+  var closers = List<u8>(), at = 0
+  while at < text.size {
+    decreases text.size - at
+    invariant 0 <= at <= text.size
+    invariant if ends_well(text, at, closers) { ends_well(text, 0, []) }
 
-    match byte {
+    if opens_bare_url(text, at) {
+      end = bare_url_end(text, at + 1) else return false
+      proof plain_urls_end_well(text, at + 1, end, closers)
+      at = end
+      continue
+    }
+
+    match text[at] {
       '(' => closers.push(')')
       '[' => closers.push(']')
-      ')' | ']' => if closers.pop() != byte { return false }
+      ')' | ']' => if closers.pop() != text[at] { return false }
       ';' | '!' | '@' => if closers.is_empty() { return false }
       '{' | '}' => return false
       else => {}
     }
 
-    size = token_size(rest) else return false
-    rest = rest[size..]
+    at = token_end(text, at) else return false
   }
 
   closers.is_empty()
 }
 
-// Returns the size of the string, escape, bare URL or single byte that text starts with. Returns
-// none for a broken one, or for a comment.
-fn token_size(text: [u8]) -> Int? {
-  require not text.is_empty()
+// Returns the end of the string, escape or single byte that starts at `at`. Returns none for a
+// broken one, or for a comment.
+fn token_end(text: [u8], at: Int) -> Int? {
+  require 0 <= at < text.size
 
-  claim if result is some(size) { 1 <= size <= text.size }
+  claim if result is some(end) { at < end <= text.size }
 
-  if text.starts_with("/*") { return none }
-  if quotes.has(text[0]) { return string_size(text) }
+  if text[at] == '/' and text.get(at + 1) == '*' { return none }
+  if quotes.has(text[at]) { return string_end(text, at) }
 
-  if text[0] == '\\' {
+  if text[at] == '\\' {
     // An escaped letter could disguise "url(". The escapes of digits, which all start with a 3, and
     // those of punctuation are needed for classes such as `.\32xl\:wide`.
-    escaped = try text.get(1)
-    return if escaped == '3' or not (escaped.is_letter() or escaped.is_digit()) { 2 } else { none }
-  }
-
-  if starts_bare_url(text) {
-    end = try text.find(')')
-    (_, address) = text[..end].cut('(')
-    inside = try address
-    return if inside.find_in(unsafe_in_bare_url) is none and not inside.contains("/*") {
-      end + 1
+    escaped = try text.get(at + 1)
+    return if escaped == '3' or not (escaped.is_letter() or escaped.is_digit()) {
+      at + 2
     } else {
       none
     }
   }
 
-  1
+  at + 1
 }
 
-fn starts_bare_url(text: [u8]) -> Bool {
-  text.size > 4
-    and text[..4].equals_no_case_ascii("url(")
-    and text[4..].trim_chars(css_spaces).first() is some(first)
-    and not quotes.has(first)
+fn opens_bare_url(text: [u8], at: Int) -> Bool {
+  require 0 <= at < text.size
+
+  claim result == (text[at] == '(' and follows_url(text, at) and not is_quoted(text, at + 1))
+
+  if text[at] != '(' or at < 3 or not text[at - 3..at].equals_no_case_ascii("url") { return false }
+
+  first = text.skip(at + 1, css_spaces)
+  proof spaces_are_skipped(text, at + 1, first)
+  first == text.size or not quotes.has(text[first])
 }
 
-fn string_size(text: [u8]) -> Int? {
-  claim if result is some(size) { 1 <= size <= text.size }
+fn bare_url_end(text: [u8], start: Int) -> Int? {
+  require 0 <= start <= text.size
 
-  var at = 1
+  claim if result is some(end) { is_plain_url(text, start, end) }
+
+  for at in start..text.size {
+    if text[at] == ')' { return at + 1 }
+    if unsafe_in_bare_url.has(text[at]) or (text[at] == '/' and text.get(at + 1) == '*') {
+      return none
+    }
+  }
+
+  none
+}
+
+fn string_end(text: [u8], start: Int) -> Int? {
+  require 0 <= start < text.size
+
+  claim if result is some(end) {
+    start < end <= text.size and every closers: List<u8> {
+      string_ends_well(text, start + 1, text[start], closers) == ends_well(text, end, closers)
+    }
+  }
+
+  var at = start + 1
   while at < text.size {
-    if text[at] == text[0] { return at + 1 }
+    invariant at > start
+    invariant every closers: List<u8> {
+      string_ends_well(text, start + 1, text[start], closers)
+        == string_ends_well(text, at, text[start], closers)
+    }
+
+    if text[at] == text[start] { return at + 1 }
     if line_breaks.has(text[at]) { return none }
     at += if text[at] == '\\' { 2 } else { 1 }
   }
 
   none
+}
+
+spec fn is_plain_url(text: [u8], start: Int, end: Int) -> Bool {
+  0 <= start < end <= text.size and text[end - 1] == ')' and every at in start..end - 1 {
+    text[at] != ')'
+      and not unsafe_in_bare_url.has(text[at])
+      and (text[at] != '/' or text[at + 1] != '*')
+  }
+}
+
+proof fn plain_urls_end_well(text: [u8], start: Int, end: Int, closers: [u8]) {
+  require is_plain_url(text, start, end)
+  decreases end - start
+
+  claim url_ends_well(text, start, closers) == ends_well(text, end, closers)
+  claim ends_well(text, start, closers + [')']) == ends_well(text, end, closers)
+
+  if start + 1 < end { plain_urls_end_well(text, start + 1, end, closers) }
+}
+
+proof fn spaces_are_skipped(text: [u8], start: Int, end: Int) {
+  require 0 <= start <= end <= text.size, every at in start..end { css_spaces.has(text[at]) }
+  decreases end - start
+
+  claim is_quoted(text, start) == is_quoted(text, end)
+
+  if start < end { spaces_are_skipped(text, start + 1, end) }
 }

@@ -1,5 +1,6 @@
 // Builds the stops of each property of each element.
 import ./change { Change }
+import ./containment { is_one_word, stays_in_place }
 import ./easing { Easing }
 import ./problem { Place, Problem }
 
@@ -67,6 +68,7 @@ fn Track.new(take changes: List<Change>, total: Duration) -> Track fails Problem
 
   claim if succeeds { only_move_during(old changes, result.stops) }
   claim if succeeds { wait_for_first_of(old changes, result.stops) }
+  claim if succeeds and are_contained(old changes) { result.is_contained() }
   claim if succeeds { result.follows(old changes, total) }
 
   changes.sort_by_int(change => change.start.micros())
@@ -102,6 +104,9 @@ fn stops_for(changes: [Change], total: Duration) -> List<Stop> fails Problem {
 
   claim if succeeds { only_move_during(changes, result) }
   claim if succeeds { wait_for(changes[0], result) }
+  claim if succeeds and are_contained(changes) {
+    every stop in result { stays_in_place(stop.value) }
+  }
 
   first_value = changes[0].from else fail :no_start_value(start_of(changes[0]))
 
@@ -190,6 +195,16 @@ spec fn wait_for_first_of(changes: [Change], stops: [Stop]) -> Bool {
   }
 }
 
+spec fn are_contained(changes: [Change]) -> Bool {
+  every change in changes { change.is_contained() }
+}
+
+pub spec fn Track.is_contained(self) -> Bool {
+  stays_in_place(@element)
+    and is_one_word(@property)
+    and every stop in @stops { stays_in_place(stop.value) }
+}
+
 spec fn Track.is_for(self, change: Change) -> Bool {
   @element == change.element and @property == change.property
 }
@@ -266,6 +281,7 @@ spec fn Track.follows(self, changes: [Change], total: Duration) -> Bool {
     and increase_from_zero_to(total, @stops)
     and only_move_during(changes, @stops)
     and wait_for_first_of(changes, @stops)
+    and (@is_contained() or not are_contained(changes))
     and every change in changes { @plays(change) }
 }
 
