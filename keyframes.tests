@@ -118,6 +118,15 @@ test "a problem says which change was refused" {
   expect false
 }
 
+test "an overlap's message is the one in the README" {
+  _ = stagger(200ms, [fade_in("#title", 1s), fade_in("#title", 1s)]).css("x") catch e {
+    expect "{e}" == "opacity of #title at 200ms: a change starts before another has ended"
+    return
+  }
+
+  expect false
+}
+
 test "each piece of a change is checked" {
   expect fade_in("a, b", 1s) fails :bad_selector("a, b")
   expect change("a", "Animation-Name", "x", "y", 1s) fails :bad_property("animation-name")

@@ -1,17 +1,34 @@
 // Plays the CSS of generated timelines, and compares it with a slow model of the spec.
-import keyframes { Timeline }
+import keyframes { Easing, Repeat, Timeline }
 import random
-import ./player { Motion, Segment, Sheet }
+import ./player { Motion, Segment, Sheet, Timing }
 
-const elements: List<Text> = ["#a", "#b", "#c"]
-const properties: List<Text> = ["opacity", "--x"]
+const elements: List<Text> = ["#a", ".list > li:is(.b, .c)::after", `[title="}, {"]`]
+const properties: List<Text> = ["margin-top", "--x", "--X", "margin", "all"]
+
+const clashes: List<(Text, Text)> = [
+  ("margin", "margin-top"),
+  ("all", "margin-top"),
+  ("all", "margin"),
+]
+
+const values: List<Text> = [
+  "0",
+  "0px",
+  "-12.50%",
+  "calc(1em +\n 2px) rgb(0, 0, 0)",
+  `"Café; 50% { } \""`,
+  `"café; 50% { } \""`,
+  "url(data:image/png;base64,AA==)",
+]
 
 data Edit {
   element: Text,
   property: Text,
   from: Text?,
   to: Text,
-  is_linear: Bool,
+  easing: Easing,
+  timing_function: Text,
   duration: Duration,
 }
 
@@ -21,12 +38,20 @@ type Plan =
   | sequence(List<Plan>)
   | parallel(List<Plan>)
   | stagger(Duration, List<Plan>)
+  | add(Plan, Plan, Duration)
 
 // Every time is a few ticks, and there are few names and values, so that changes often meet.
 fn random_plan(edit rng: random.Rng, depth: Int, tick: Duration) -> Plan {
   if depth > 0 and rng.below(5) > 0 {
+    if rng.below(5) == 0 {
+      base = random_plan(edit rng, depth - 1, tick)
+      step = random_plan(edit rng, depth - 1, tick)
+      return :add(base, step, tick * rng.below(8))
+    }
+
     var steps = List<Plan>()
-    for _ in 0..rng.below(4) { steps.push(random_plan(edit rng, depth - 1, tick)) }
+    count = if rng.below(12) == 0 { 0 } else { 1 + rng.below(3) }
+    for _ in 0..count { steps.push(random_plan(edit rng, depth - 1, tick)) }
     return match rng.below(4) {
       0 => :parallel(steps)
       1 => :stagger(tick * rng.below(4), steps)
@@ -36,30 +61,56 @@ fn random_plan(edit rng: random.Rng, depth: Int, tick: Duration) -> Plan {
 
   if rng.below(4) == 0 { return :pause(tick * rng.below(3)) }
 
-  :change(Edit {
+  (easing, timing_function) = random_easing(edit rng)
+  what = Edit {
     element: elements[rng.below(3)],
-    property: properties[rng.below(2)],
-    from: if rng.below(6) == 0 { none } else { "{rng.below(2)}" },
-    to: "{rng.below(3)}",
-    is_linear: rng.below(2) == 0,
+    property: pick(edit rng, properties),
+    from: if rng.below(6) == 0 { none } else { pick(edit rng, values) },
+    to: pick(edit rng, values),
+    easing,
+    timing_function,
     duration: tick * (1 + rng.below(3)),
-  })
+  }
+
+  if rng.below(6) > 0 { return :change(what) }
+
+  // Identical tracks would seldom come about by chance.
+  :parallel([:change(what), :change(Edit { ..what, element: elements[rng.below(3)] })])
+}
+
+// Usually picks one of the first two.
+fn pick(edit rng: random.Rng, choices: [Text]) -> Text {
+  count = if rng.below(3) == 0 { choices.size } else { 2 }
+  choices[rng.below(count)]
+}
+
+// Returns an easing, and how CSS spells it.
+fn random_easing(edit rng: random.Rng) -> (Easing, Text) {
+  n = 1 + rng.below(9)
+  match rng.below(8) {
+    0 => (:linear, "linear")
+    1 => (:ease, "ease")
+    2 => (:ease_in, "ease-in")
+    3 => (:ease_out, "ease-out")
+    4 => (:ease_in_out, "ease-in-out")
+    5 => (:cubic_bezier(F64(n) / 10.0, -0.25, 1.0, 1.5), "cubic-bezier(0.{n}, -0.25, 1, 1.5)")
+    6 => (:steps(n), "steps({n})")
+    else => (:early_steps(n), "steps({n}, start)")
+  }
 }
 
 fn build(plan: Plan) -> Timeline {
   match plan {
-    :change(e) => keyframes.change(
-      e.element,
-      e.property,
-      e.from,
-      e.to,
-      e.duration,
-      if e.is_linear { :linear } else { :ease_in },
-    )
+    :change(e) => keyframes.change(e.element, e.property, e.from, e.to, e.duration, e.easing)
     :pause(duration) => keyframes.pause(duration)
     :sequence(steps) => keyframes.sequence(steps.map(step => build(step)))
     :parallel(steps) => keyframes.parallel(steps.map(step => build(step)))
     :stagger(gap, steps) => keyframes.stagger(gap, steps.map(step => build(step)))
+    :add(base, step, offset) => {
+      var timeline = build(base)
+      timeline.add(build(step), offset)
+      timeline
+    }
   }
 }
 
@@ -78,6 +129,10 @@ fn schedule(plan: Plan, start: Duration, edit events: List<Event>) -> Duration {
     :parallel(steps) => for step in steps { end = max(end, schedule(step, start, edit events)) }
     :stagger(gap, steps) => for i, step in steps {
       end = max(end, schedule(step, start + gap * i, edit events))
+    }
+    :add(base, step, offset) => {
+      end = schedule(base, start, edit events)
+      end = max(end, schedule(step, start + offset, edit events))
     }
   }
 
@@ -109,6 +164,15 @@ fn flaws(events: [Event]) -> List<(Flaw, keyframes.Place)> {
   found
 }
 
+fn clashes_on(events: [Event], element: Str) -> List<(Text, Text)> {
+  changed = events.filter(event => event.what.element == element).map(event => event.what.property)
+  clashes.filter(((first, second)) => changed.has(first) and changed.has(second))
+}
+
+fn is_sound(events: [Event]) -> Bool {
+  flaws(events).is_empty() and elements.all(element => clashes_on(events, element).is_empty())
+}
+
 // Returns what one property's changes have it doing just after a time.
 fn expected_motions(events: [Event], time: Duration) -> List<Motion> {
   first = events.min_by(event => event.start) else return []
@@ -117,15 +181,22 @@ fn expected_motions(events: [Event], time: Duration) -> List<Motion> {
   Event { what, start, end } =
     events.first_where(event => event.start <= time < event.end) else return [:still(held)]
 
-  easing = if what.is_linear { "linear" } else { "ease-in" }
+  easing = what.timing_function
   [player.motion(Segment { start, end, from: what.from else held, to: what.to, easing })]
 }
 
-fn compare_with_model(plan: Plan, tick: Duration) {
+// Returns the CSS, or the message that it was refused with.
+fn compare_with_model(plan: Plan, tick: Duration, repeat: Repeat) -> Text {
   var events = List<Event>()
   total = schedule(plan, 0s, edit events)
 
-  css = build(plan).css("x") catch problem {
+  css = build(plan).css("x", repeat) catch problem {
+    if problem is :shorthand_clash(element, first, second) {
+      expect clashes_on(events, element)
+        .any(pair => pair == (first, second) or pair == (second, first))
+      return "{problem}"
+    }
+
     refusal: (Flaw, keyframes.Place) = match problem {
       :overlap(place) => (:overlap, place)
       :no_start_value(place) => (:no_start_value, place)
@@ -134,12 +205,15 @@ fn compare_with_model(plan: Plan, tick: Duration) {
     }
 
     expect flaws(events).has(refusal)
-    return
+    return "{problem}"
   }
 
-  expect flaws(events).is_empty()
+  expect is_sound(events)
+
   sheet = Sheet.new(css)
-  expect sheet.durations().all(duration => duration == total)
+  iterations: Text = if repeat is :times(count) { "{count}" } else { "infinite" }
+  targets = Set.of(events.map(event => (event.what.element, event.what.property)))
+  expect sheet.timings() == List.filled(targets.size, Timing { duration: total, iterations })
   for element in elements {
     for property in properties {
       own = events_of(events, element, property)
@@ -148,11 +222,49 @@ fn compare_with_model(plan: Plan, tick: Duration) {
       }
     }
   }
+
+  css
+}
+
+// A large random plan nearly always has a flaw, so this one only keeps the steps that add none.
+fn sound_plan(edit rng: random.Rng, tries: Int, tick: Duration) -> Plan {
+  var plan = Plan.pause(0s)
+  for _ in 0..tries {
+    step = random_plan(edit rng, 1, tick)
+    larger = Plan.add(plan, step, tick * rng.below(16))
+    var events = List<Event>()
+    _ = schedule(larger, 0s, edit events)
+    if is_sound(events) { plan = larger }
+  }
+
+  plan
+}
+
+fn compare_random_plans(seed: u32) -> List<Text> {
+  var rng = random.new(seed), outcomes = List<Text>()
+  for tick in [1us, 7us, 333ms, 1h + 1us, 1_000_000h + 1us] {
+    for depth in 1..=4 {
+      repeat: Repeat = if rng.below(4) == 0 { :forever } else { :times(1 + rng.below(3)) }
+      outcomes.push(compare_with_model(random_plan(edit rng, depth, tick), tick, repeat))
+      outcomes.push(compare_with_model(sound_plan(edit rng, 4 * depth, tick), tick, repeat))
+    }
+  }
+
+  outcomes
 }
 
 test "the CSS plays as the model says, or is refused for a flaw that the model sees" (seed: u32) {
-  var rng = random.new(seed)
-  for tick in [1us, 7us, 333ms, 1h + 1us] {
-    for depth in 1..=4 { compare_with_model(random_plan(edit rng, depth, tick), tick) }
+  _ = compare_random_plans(seed)
+}
+
+test "the generated plans reach every value, a jump, sharing and each refusal, and most of them play" {
+  var outcomes = List<Text>()
+  for seed in 0..50 { outcomes.append(compare_random_plans(u32(seed))) }
+
+  expect outcomes.count(outcome => outcome.starts_with("@keyframes")) > outcomes.size / 2
+  expect outcomes.any(outcome => outcome.count(" both") > outcome.count("@keyframes"))
+  refusals: List<Text> = ["before another", "`from` value", "different value", "would hide"]
+  for sign in values + refusals + ["step-end"] {
+    expect outcomes.any(outcome => outcome.contains(sign))
   }
 }

@@ -1,58 +1,78 @@
 // Reads a style sheet back, and says what a browser would show. It uses nothing of the package's.
+import decimal
+import ./parser { Rule }
 
 // What a property does from one time to another.
 pub type Motion = still(Text) | moving(Segment)
 pub data Segment { start: Duration, end: Duration, from: Text, to: Text, easing: Text }
 
-data Keyframe { percent: F64, property: Text, value: Text, easing: Text }
-data Animation { name: Text, duration: Duration }
+// Percentages are read exactly, in units of their last decimal place.
+const places = 16
+const hundred_percent = 100 * 10.pow(places)
+
+data Keyframe { percent: Int, property: Text, value: Text, easing: Text? }
+pub data Timing { duration: Duration, iterations: Text }
+data Animation { name: Text, timing: Timing }
 
 pub type Sheet { definitions: Map<Text, List<Keyframe>>, rules: Map<Text, List<Animation>> }
 
 pub fn Sheet.new(css: Str) -> Sheet {
   var sheet = Sheet { definitions: Map(), rules: Map() }
-  if css.is_empty() { return sheet }
-
-  for block in css.split_text("\n\n") {
-    lines = block.lines()
-    heading = lines[0].trim_suffix(` {`)
-    if heading.strip_prefix("@keyframes ") is some(name) {
-      keyframes = lines[1..lines.size - 1].map(line => read_keyframe(line))
-      expect keyframes[0].percent == 0.0 and keyframes[keyframes.size - 1].percent == 100.0
+  for rule in parser.rules(css) {
+    if rule.prelude.strip_prefix("@keyframes ") is some(name) {
+      keyframes = parser.rules(rule.body).map(inner => read_keyframe(inner))
+      expect keyframes[0].percent == 0 and keyframes[keyframes.size - 1].percent == hundred_percent
+      expect keyframes.all(keyframe => keyframe.property == keyframes[0].property)
       for i in 1..keyframes.size { expect keyframes[i - 1].percent < keyframes[i].percent }
       expect not sheet.definitions.any((other, its) => other == name or its == keyframes)
       sheet.definitions[name] = keyframes
     } else {
-      expect not sheet.rules.has(heading)
-      list = lines[1].trim_prefix("  animation: ").trim_suffix(";")
-      sheet.rules[heading] = list.split(',').map(item => read_animation(item))
+      [only] = parser.declarations(rule.body) else panic("not one declaration")
+      expect only.property == "animation" and not sheet.rules.has(rule.prelude)
+      sheet.rules[rule.prelude] = parser.split(only.value, ',').map(item => read_animation(item))
     }
   }
 
+  played = sheet.rules.values().flat_map(list => list.map(animation => animation.name))
+  expect Set.of(played) == Set.of(sheet.definitions.keys())
   sheet
 }
 
-fn read_keyframe(line: Str) -> Keyframe {
-  words = line.words().map(word => copy word.trim_chars(punctuation))
-  easing: Text = if words[4] == "animation-timing-function" { words[5] } else { "ease" }
-  percent = words[0].to_float() else panic("not a percentage")
-  Keyframe { percent, property: words[2], value: words[3], easing }
-}
+fn read_keyframe(rule: Rule) -> Keyframe {
+  declarations = parser.declarations(rule.body)
+  easing: Text? = match declarations {
+    [_] => none
+    [_, second] if second.property == "animation-timing-function" => second.value
+    else => panic("not a keyframe")
+  }
 
-const punctuation = ascii_set("%:;")
+  percent = read_number(rule.prelude, "%", places) else panic("not a percentage")
+  Keyframe { percent, property: declarations[0].property, value: declarations[0].value, easing }
+}
 
 fn read_animation(item: Str) -> Animation {
-  [name, time, "both"] = item.words().list() else panic("not an animation")
-  ms = time.trim_suffix("ms").to_float() else panic("not a time")
-  Animation { name, duration: nearest_duration(ms * 1000.0) }
+  words = item.words().list()
+  iterations = match words {
+    [_, _, "both"] => "1"
+    [_, _, count, "both"] => count
+    else => panic("not an animation")
+  }
+
+  micros = read_number(words[1], "ms", 3) else panic("not a time")
+  Animation { name: words[0], timing: Timing { duration: micros * 1us, iterations } }
 }
 
-fn nearest_duration(micros: F64) -> Duration {
-  (micros.round().to_int() else panic("not a time")) * 1us
+fn read_number(text: Str, unit: Str, decimals: Int) -> Int? {
+  decimal.read(try text.strip_suffix(unit), decimals)
 }
 
-pub fn Sheet.durations(self) -> List<Duration> {
-  @rules.values().flat_map(list => list.map(animation => animation.duration))
+fn Animation.time_of(self, keyframe: Keyframe) -> Duration {
+  micros = @timing.duration.micros().mul_div(keyframe.percent, hundred_percent, :half_even)
+  (micros else panic("not a time")) * 1us
+}
+
+pub fn Sheet.timings(self) -> List<Timing> {
+  @rules.values().flat_map(list => list.map(animation => animation.timing))
 }
 
 // Returns what each of an element's animations is doing to a property just after a time.
@@ -63,8 +83,7 @@ pub fn Sheet.motions(self, element: Str, property: Str, time: Duration) -> List<
     keyframes = @definitions.get(animation.name) else panic("an animation isn't defined")
     for i in 1..keyframes.size {
       (first, next) = (keyframes[i - 1], keyframes[i])
-      start = nearest_duration(first.percent / 100.0 * F64(animation.duration.micros()))
-      end = nearest_duration(next.percent / 100.0 * F64(animation.duration.micros()))
+      (start, end) = (animation.time_of(first), animation.time_of(next))
       if first.property != property or not (start <= time < end) { continue }
 
       found.push(motion(Segment {
@@ -72,7 +91,7 @@ pub fn Sheet.motions(self, element: Str, property: Str, time: Duration) -> List<
         end,
         from: first.value,
         to: next.value,
-        easing: first.easing,
+        easing: first.easing else "ease",
       }))
     }
   }
