@@ -17,7 +17,6 @@ pub fn Definition.new(property: Str, stops: [Stop], scale: Scale) -> Definition 
   keyframes.reserve(stops.size)
   for index, stop in stops {
     invariant keyframes.size == index
-    invariant every i, keyframe in keyframes { keyframe.shows(stops, i, scale.total) }
 
     keyframes.push(Keyframe {
       percentage: scale.percentage(stop.time),
@@ -81,16 +80,6 @@ pub proof fn only_equal_tracks_share(definition: Definition, a: Track, b: Track,
       (some(first), some(second)) => first.css() == second.css()
       (none, none) => true
       else => false
-    }
-  }
-
-  prove every i, keyframe in definition.keyframes { a.stops[i].time == b.stops[i].time } by {
-    (earlier, later) =
-      (min(a.stops[i].time, b.stops[i].time), max(a.stops[i].time, b.stops[i].time))
-    if earlier < later {
-      percent.later_times_get_larger_percentages(
-        keyframe.percentage, earlier, keyframe.percentage, later, total,
-      )
     }
   }
 }

@@ -9,6 +9,7 @@ pub fn write(units: Int, places: Int) -> Text {
 
   var kept = units, decimals = places
   while decimals > 0 and kept % 10 == 0 {
+    // Dropping a trailing zero leaves the value as it was.
     invariant kept * 10.power(places) == units * 10.power(decimals)
 
     kept /= 10
@@ -29,11 +30,7 @@ fn with_point(units: Int, places: Int) -> Text {
   if places == 0 { return digits }
 
   point = digits.size - places
-  text = "{digits[..point]}.{digits[point..]}"
-  prove text.find('.') == point
-  prove whole_part(text) == digits[..point] and fraction(text) == digits[point..]
-  prove whole_part(text) + fraction(text) == digits
-  text
+  "{digits[..point]}.{digits[point..]}"
 }
 
 // These read a numeral as a browser does, and share nothing with the code that writes it.

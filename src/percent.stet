@@ -35,8 +35,6 @@ pub fn Scale.percentage(self, time: Duration) -> Text {
 
   position = @position(time)
   number = numeral.write(position, @decimals)
-  text = "{number}%"
-  prove number_in(text) == number
   proof equal_fractions_are_as_near(
     numerator(number),
     100 * denominator(number),
@@ -45,7 +43,7 @@ pub fn Scale.percentage(self, time: Duration) -> Text {
     time.micros(),
     @total.micros(),
   )
-  text
+  "{number}%"
 }
 
 // Returns how many parts have passed at a time, to the nearest one.
@@ -115,8 +113,6 @@ proof fn equal_fractions_are_as_near(a: Int, b: Int, c: Int, d: Int, time: Int, 
   require b > 0, d > 0, a * d == c * b, is_near(c, d, time, total)
 
   claim is_near(a, b, time, total)
-
-  prove (a * total - time * b) * d == (c * total - time * d) * b
 }
 
 proof fn near_fractions_keep_their_order(
@@ -132,7 +128,5 @@ proof fn near_fractions_keep_their_order(
 
   claim a * d < c * b
 
-  prove 2 * a * total * d < (2 * earlier + 1) * b * d
   prove (2 * earlier + 1) * b * d <= (2 * later - 1) * b * d
-  prove (2 * later - 1) * b * d < 2 * c * total * b
 }

@@ -28,11 +28,7 @@ pub fn print(sheet: Sheet, name: Str, repeat: Repeat) -> Text {
 fn add_keyframes(edit css: Text, definition: Definition) {
   claim css == old css + keyframes_text(definition.property, definition.keyframes)
 
-  for index, keyframe in definition.keyframes {
-    invariant css == old css + keyframes_text(definition.property, definition.keyframes[..index])
-
-    add_keyframe(edit css, definition.property, keyframe)
-  }
+  for keyframe in definition.keyframes { add_keyframe(edit css, definition.property, keyframe) }
 }
 
 fn add_keyframe(edit css: Text, property: Str, keyframe: Keyframe) {
@@ -115,7 +111,4 @@ pub proof fn no_two_definitions_have_one_name(name: Str, first: Int, second: Int
   require first != second
 
   claim name_text(name, first) != name_text(name, second)
-
-  prove name_text(name, first)[name.size + 1..] == signed_decimal(first + 1)
-  prove name_text(name, second)[name.size + 1..] == signed_decimal(second + 1)
 }

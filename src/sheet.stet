@@ -36,12 +36,8 @@ fn share_definitions(tracks: [Track], scale: Scale) -> (List<Definition>, List<I
   claim share(result.1, tracks)
 
   var indexes = Map<Definition, Int>(), chosen = List<Int>()
-  for count, track in tracks {
-    invariant chosen.size == count
+  for track in tracks {
     invariant every i, entry in indexes.entry_list() { entry.value == i and chosen.has(i) }
-    invariant every i, index in chosen {
-      0 <= index < indexes.size and indexes.entry_list()[index].key.shows(tracks[i], scale.total)
-    }
 
     invariant every i, index in chosen {
       indexes.get(Definition.new(tracks[i].property, tracks[i].stops, scale)) == index

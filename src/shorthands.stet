@@ -39,8 +39,6 @@ fn refuse_shared_longhands(tracks: [Track]) fails Problem {
 
   var setters = Map<(Text, Text), Text>()
   for index, track in tracks {
-    invariant are_recorded(tracks[..index], setters) and come_from(tracks, setters)
-
     parts = longhands(track.property)
     for count, longhand in parts {
       invariant are_recorded(tracks[..index], setters) and come_from(tracks, setters)
@@ -51,21 +49,6 @@ fn refuse_shared_longhands(tracks: [Track]) fails Problem {
       setter = setters.get_or_insert((track.element, longhand), track.property)
       if setter != track.property { fail :shorthand_clash(track.element, setter, track.property) }
     }
-  }
-}
-
-spec fn are_recorded(tracks: [Track], setters: Map<(Text, Text), Text>) -> Bool {
-  every track in tracks {
-    every part in longhands_of(track.property) {
-      setters.get((track.element, part)) == track.property
-    }
-  }
-}
-
-spec fn come_from(tracks: [Track], setters: Map<(Text, Text), Text>) -> Bool {
-  every key, setter in setters {
-    longhands_of(setter).has(key.1)
-      and any track in tracks { track.element == key.0 and track.property == setter }
   }
 }
 
@@ -89,11 +72,7 @@ fn refuse_clashes_with_all(tracks: [Track]) fails Problem {
     if track.property == "all" { elements.add(track.element) }
   }
 
-  for index, track in tracks {
-    invariant every seen in tracks[..index] {
-      not (elements.has(seen.element) and is_part_of_all(seen.property))
-    }
-
+  for track in tracks {
     if elements.has(track.element) and is_part_of_all(track.property) {
       fail :shorthand_clash(track.element, "all", track.property)
     }
@@ -108,21 +87,6 @@ fn longhands(property: Str) -> List<Text> {
   claim result == longhands_of(property)
 
   expansions.get(property) else return [property]
-}
-
-// Whether two different properties set the same thing, by the table or because the first is `all`.
-pub spec fn clash(first: Text, second: Text) -> Bool {
-  share_a_longhand(first, second) or (first == "all" and is_part_of_all(second))
-}
-
-spec fn share_a_longhand(first: Text, second: Text) -> Bool {
-  first != second and any longhand in longhands_of(first) { longhands_of(second).has(longhand) }
-}
-
-spec fn longhands_of(property: Text) -> [Text] {
-  opaque
-
-  if expansions.get(property) is some(parts) { parts } else { [property] }
 }
 
 fn expand(property: Str) -> List<Text> {
@@ -210,4 +174,38 @@ fn known_shorthands() -> Map<Text, List<Text>> {
 
 fn add_prefixed(edit known: Map<Text, List<Text>>, shorthand: Str, suffixes: [Text]) {
   known[shorthand] = suffixes.map(suffix => "{shorthand}-{suffix}")
+}
+
+// The claims above are written in these terms.
+
+// Whether two different properties set the same thing, by the table or because the first is `all`.
+pub spec fn clash(first: Text, second: Text) -> Bool {
+  share_a_longhand(first, second) or (first == "all" and is_part_of_all(second))
+}
+
+spec fn share_a_longhand(first: Text, second: Text) -> Bool {
+  first != second and any longhand in longhands_of(first) { longhands_of(second).has(longhand) }
+}
+
+spec fn longhands_of(property: Text) -> [Text] {
+  opaque
+
+  if expansions.get(property) is some(parts) { parts } else { [property] }
+}
+
+// Whether each of these tracks is down as the setter of all its longhands.
+spec fn are_recorded(tracks: [Track], setters: Map<(Text, Text), Text>) -> Bool {
+  every track in tracks {
+    every part in longhands_of(track.property) {
+      setters.get((track.element, part)) == track.property
+    }
+  }
+}
+
+// Whether each setter is a track that does set that longhand.
+spec fn come_from(tracks: [Track], setters: Map<(Text, Text), Text>) -> Bool {
+  every key, setter in setters {
+    longhands_of(setter).has(key.1)
+      and any track in tracks { track.element == key.0 and track.property == setter }
+  }
 }

@@ -47,7 +47,6 @@ pub fn is_self_contained(text: [u8]) -> Bool {
   var closers = List<u8>(), at = 0
   while at < text.size {
     decreases text.size - at
-    invariant 0 <= at <= text.size
     invariant if ends_well(text, at, closers) { ends_well(text, 0, []) }
 
     if opens_bare_url(text, at) {
@@ -104,7 +103,6 @@ fn opens_bare_url(text: [u8], at: Int) -> Bool {
   if text[at] != '(' or at < 3 or not text[at - 3..at].equals_no_case_ascii("url") { return false }
 
   first = text.skip(at + 1, css_spaces)
-  proof spaces_are_skipped(text, at + 1, first)
   first == text.size or not quotes.has(text[first])
 }
 
@@ -135,10 +133,6 @@ fn string_end(text: [u8], start: Int) -> Int? {
   var at = start + 1
   while at < text.size {
     invariant at > start
-    invariant every closers: List<u8> {
-      string_ends_well(text, start + 1, text[start], closers)
-        == string_ends_well(text, at, text[start], closers)
-    }
 
     if text[at] == text[start] { return at + 1 }
     if line_breaks.has(text[at]) { return none }
@@ -156,6 +150,7 @@ spec fn is_plain_url(text: [u8], start: Int, end: Int) -> Bool {
   }
 }
 
+// It makes no difference whether a browser reads one of these as a URL or as a function.
 proof fn plain_urls_end_well(text: [u8], start: Int, end: Int, closers: [u8]) {
   require is_plain_url(text, start, end)
   decreases end - start
@@ -164,13 +159,4 @@ proof fn plain_urls_end_well(text: [u8], start: Int, end: Int, closers: [u8]) {
   claim ends_well(text, start, closers + [')']) == ends_well(text, end, closers)
 
   if start + 1 < end { plain_urls_end_well(text, start + 1, end, closers) }
-}
-
-proof fn spaces_are_skipped(text: [u8], start: Int, end: Int) {
-  require 0 <= start <= end <= text.size, every at in start..end { css_spaces.has(text[at]) }
-  decreases end - start
-
-  claim is_quoted(text, start) == is_quoted(text, end)
-
-  if start < end { spaces_are_skipped(text, start + 1, end) }
 }

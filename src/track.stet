@@ -113,7 +113,17 @@ fn stops_for(changes: [Change], total: Duration) -> List<Stop> fails Problem {
   // `rest` is where the property last came to rest. It only becomes a stop of its own if the next
   // change doesn't start right there.
   var stops = List<Stop>(), rest = Stop { time: 0s, value: first_value }
-  for change in changes {
+  for index, change in changes {
+    // The stops so far increase from 0, and `rest` is between them and the changes still to come.
+    invariant every i in 1..stops.size { stops[i - 1].time < stops[i].time }
+    invariant if stops.last() is some(last) {
+      stops[0].time == 0s and last.time < rest.time
+    } else {
+      rest.time == 0s
+    }
+
+    invariant rest.time == if index == 0 { 0s } else { changes[index - 1].end }
+
     value = change.from else rest.value
     if rest.time < change.start {
       stops.push(rest)
