@@ -63,7 +63,7 @@ A call fails with a `Problem`, which prints as a message such as
 | `:overlap` | Two changes to the same property of an element overlap. They may touch. |
 | `:two_values_at_once` | A change starts just as another ends, but from a different value. Write `from: none`, or put `pause(1ms)` between them if you want the jump. |
 | `:no_start_value` | A property's first change has `from: none`. |
-| `:shorthand_clash` | An element has changes to two properties that set the same thing, such as `margin` and `margin-top`. |
+| `:shorthand_clash` | An element has changes to two properties that set the same thing, such as `margin` and `margin-top`, or `all` and `opacity`. |
 | `:bad_name`, `:bad_selector`, `:bad_property`, `:bad_value` | Some text would break the style sheet, or isn't allowed in a keyframe. |
 | `:duration_not_positive`, `:negative_wait`, `:too_long` | A time is out of range. |
 
@@ -76,21 +76,56 @@ A call fails with a `Problem`, which prints as a message such as
 
 ## What's proved
 
-- Sequences, parallel groups and staggers put each of their steps' changes at the right time, and
-  last until all their steps have ended.
-- A timeline gets no tracks if two changes to the same property of an element overlap.
+These hold for every call that returns. They don't rule out a panic, or running out of memory.
+
+**Composing**
+- A sequence, a parallel group, a stagger or an `add` has each of its steps' changes once, at the
+  right time, and no others. It lasts until all its steps have ended.
+- They're refused only for a negative wait or a timeline that's too long. `parallel` never is.
+
+**Tracks**
+- `tracks` is refused exactly when two changes overlap, a property has no value to start from or
+  needs two at once, or two properties clash. Which properties clash is only tested.
+- Each property that's changed on an element has one track, and there are no other tracks.
 - The times of a track's stops strictly increase, from 0 to the timeline's duration.
 - Each change becomes two neighboring stops in its track, with its times, values and easing.
-- The rest of a track is holds. A hold only ends in another value where a change starts from that one.
-- A time's percentage, as a number, is off by at most half a microsecond's worth. It runs from
-  exactly 0 to exactly 100, and a later time always gets a larger one.
+- The rest of a track is holds. A hold only ends in another value where a change starts from that
+  one. Until its first change, a property has the value that this change starts from.
+
+**The text that `css` returns**
+- `css` is refused exactly when `tracks` is, or when the name fails its check.
+- Each track has a definition with a keyframe for each of its stops. That has the stop's value, and
+  either its easing or a hold, which is `step-end` if the next value differs.
+- A percentage, as its digits are printed, is nearer to its stop's time than to any other
+  microsecond. They run from exactly 0% to exactly 100%, and a later time gets a larger one.
+- Identical tracks share one definition. Tracks that differ in their property, a time, a value or a
+  printed easing never do. No definition is unused, and no two have the same name.
+- Each element has one rule, which lists each of its own tracks once and no others. All of them have
+  the timeline's exact duration, and the `repeat` that was asked for.
+
+**Names and values**
+- No selector or value in that text can end its declaration or its rule, contain `</style`, or leave
+  a bracket, a string, a URL, an escape or a comment open. The animation's name and the properties
+  have only letters, digits, `-`, `_` and characters beyond ASCII.
+- That's proved of each piece by itself, against the description of a browser's tokenizer in
+  src/containment.stet. That the whole sheet then parses as it should is only tested.
 
 ## What's only tested
 
-Writing the CSS text is only tested: its digits, its holds, the shared duration and the shared
-definitions. So is the rule that a sound timeline isn't refused. The tests read back the CSS of
-generated timelines, play it, and compare it with a separate model. They don't use a real browser.
-The checks on names, values and shorthands are tested by examples.
+No test uses a real browser.
 
-The numbers in an easing and in `:times(n)` are checked at run time. One that's out of range, such
-as a curve's x outside 0 to 1 or a count below 1, is a panic.
+- **That the text plays as it should.** The proof stops at the format in src/printer.stet, and
+  doesn't cover how an easing is spelled. The tests parse the CSS of generated timelines, play it,
+  and compare it with a separate model. Those use every call, every kind of easing and `repeat`.
+- **That hostile text leaves the rest of the sheet alone.** Generated names and values have to be
+  refused, or else be found in their places by a separate CSS parser. That also covers the refusal
+  of a list of selectors.
+- **Which problem a refusal reports,** and the place that it names.
+- **By examples alone:** that real names and values are accepted, that a property's case is ignored,
+  that the `animation` properties are refused, what each shorthand and `all` sets, and the order of
+  tracks, definitions and rules.
+
+## What's checked at run time
+
+The numbers in an easing and in `:times(n)`. One that's out of range, such as a curve's x outside 0
+to 1 or a count below 1, is a panic.
