@@ -228,6 +228,11 @@ test "a shorthand can't share an element with anything else that sets one of its
   }
 }
 
+test "a shorthand for all four sides clashes with a logical side" {
+  timeline = parallel([grow("a", "margin"), grow("a", "margin-inline-start")])
+  expect timeline.css("x") fails :shorthand_clash("a", "margin", "margin-inline-start")
+}
+
 test "properties that only look related don't clash" {
   for (first, second) in [
     ("margin-top", "margin-left"),
