@@ -5,8 +5,10 @@
 import ./problem { Problem }
 import ./track { Track }
 
+const boxes: List<Text> = ["margin", "padding", "border", "scroll-margin", "scroll-padding"]
 const sides: List<Text> = ["top", "right", "bottom", "left"]
 const corners: List<Text> = ["top-left", "top-right", "bottom-right", "bottom-left"]
+const logical_corners: List<Text> = ["start-start", "start-end", "end-start", "end-end"]
 const line_parts: List<Text> = ["width", "style", "color"]
 const ends: List<Text> = ["start", "end"]
 
@@ -92,7 +94,7 @@ fn longhands(property: Str) -> List<Text> {
 fn expand(property: Str) -> List<Text> {
   parts = shorthands.get(property) else return [property]
 
-  // allow(may-not-terminate): the table is fixed, and its shorthands only nest two deep.
+  // allow(may-not-terminate): the table is fixed, and no shorthand in it is a part of itself.
   parts.flat_map(part => expand(part))
 }
 
@@ -114,18 +116,14 @@ fn known_shorthands() -> Map<Text, List<Text>> {
     known["place-{part}"] = ["align-{part}", "justify-{part}"]
   }
 
-  for box in ["margin", "padding", "border", "scroll-margin", "scroll-padding"] {
-    add_prefixed(edit known, box, sides)
-  }
+  for box in boxes { add_prefixed(edit known, box, sides) }
 
   for line in sides.map(side => "border-{side}") + ["outline", "column-rule"] {
     add_prefixed(edit known, line, line_parts)
   }
 
   for axis in ["inline", "block"] {
-    for box in ["inset", "margin", "padding", "border", "scroll-margin", "scroll-padding"] {
-      add_prefixed(edit known, "{box}-{axis}", ends)
-    }
+    for box in boxes + ["inset"] { add_prefixed(edit known, "{box}-{axis}", ends) }
 
     for end in ends { add_prefixed(edit known, "border-{axis}-{end}", line_parts) }
     for part in line_parts {
@@ -162,14 +160,40 @@ fn known_shorthands() -> Map<Text, List<Text>> {
     known[shorthand] = suffixes.words().map(suffix => "{shorthand}-{suffix}")
   }
 
-  known.get_or_insert("border", []).push("border-image")
+  add_part(edit known, "border", "border-image")
 
   resets =
     "feature-settings kerning language-override optical-sizing size-adjust variation-settings"
   edit font = known.get_or_insert("font", [])
   font.push("line-height")
   font.append(resets.words().map(suffix => "font-{suffix}"))
+
+  add_logical_parts(edit known)
   known
+}
+
+// Which side a logical property means depends on the page's writing mode, but a shorthand that sets
+// every side sets that one too.
+fn add_logical_parts(edit known: Map<Text, List<Text>>) {
+  for axis in ["inline", "block"] {
+    for box in boxes + ["inset", "overflow", "overscroll-behavior"] {
+      add_part(edit known, box, "{box}-{axis}")
+    }
+
+    for part in line_parts {
+      add_part(edit known, "border-{part}", "border-{axis}-{part}")
+    }
+
+    add_part(edit known, "contain-intrinsic-size", "contain-intrinsic-{axis}-size")
+  }
+
+  for corner in logical_corners {
+    add_part(edit known, "border-radius", "border-{corner}-radius")
+  }
+}
+
+fn add_part(edit known: Map<Text, List<Text>>, shorthand: Str, part: Str) {
+  known.get_or_insert(shorthand, []).push(part)
 }
 
 fn add_prefixed(edit known: Map<Text, List<Text>>, shorthand: Str, suffixes: [Text]) {

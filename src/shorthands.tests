@@ -5,21 +5,21 @@ test "every shorthand comes down to several longhands, each of them once" {
   }
 }
 
-test "a shorthand has as many longhands as CSS gives it" {
+test "a shorthand has as many longhands as CSS gives it, with the logical ones that it covers" {
   for (count, names) in [
-    (2, "columns container contain-intrinsic-size flex-flow gap overflow overscroll-behavior"),
+    (2, "columns container flex-flow gap"),
     (2, "inset-block margin-inline padding-block scroll-margin-inline scroll-padding-block"),
     (2, "border-inline-color place-content place-items place-self text-wrap white-space"),
     (2, "text-emphasis -webkit-text-stroke"),
     (3, "column-rule flex font-synthesis list-style marker outline"),
-    (4, "border-radius border-style grid-area inset margin padding scroll-margin scroll-padding"),
-    (4, "text-decoration"),
+    (4, "contain-intrinsic-size grid-area overflow overscroll-behavior text-decoration"),
     (5, "border-image offset transition"),
     (6, "border-block border-inline grid mask-border"),
+    (8, "border-radius border-style inset margin padding scroll-margin scroll-padding"),
     (9, "background"),
     (14, "mask"),
-    (17, "border"),
     (19, "font"),
+    (29, "border"),
   ] {
     for name in names.words() { expect (name, longhands(name).size) == (name, count) }
   }
