@@ -220,6 +220,7 @@ test "a shorthand can't share an element with anything else that sets one of its
     ("mask", "mask-border-slice"),
     ("scroll-margin-block", "scroll-margin-block-end"),
     ("white-space", "text-wrap"),
+    ("corner-shape", "corner-top-left-shape"),
   ] {
     steps = [grow("a", first), grow("a", second)]
     expect sequence(steps).css("x") fails :shorthand_clash("a", _, _)
