@@ -25,17 +25,14 @@ const left = 8
 // The sides at which a writing mode and a direction start the block and the line.
 data Flow { block_start: Int, inline_start: Int }
 
-fn flows() -> List<Flow> {
-  var found = List<Flow>()
-  for vertical in [top, bottom] {
-    for horizontal in [left, right] {
-      found.push(Flow { block_start: vertical, inline_start: horizontal })
-      found.push(Flow { block_start: horizontal, inline_start: vertical })
-    }
-  }
-
-  found
-}
+const flows: List<Flow> = [
+  Flow { block_start: top, inline_start: left },
+  Flow { block_start: top, inline_start: right },
+  Flow { block_start: right, inline_start: top },
+  Flow { block_start: right, inline_start: bottom },
+  Flow { block_start: left, inline_start: top },
+  Flow { block_start: left, inline_start: bottom },
+]
 
 fn opposite(side: Int) -> Int {
   if side < bottom { side * 4 } else { side / 4 }
@@ -60,8 +57,9 @@ fn box_properties(flow: Flow) -> Map<Text, List<(Text, Int)>> {
     ("-inline-end", [end]),
   ]
 
+  every_corner: List<Int> = [top | left, top | right, bottom | left, bottom | right]
   corners: List<(Text, List<Int>)> = [
-    ("", [top | left, top | right, bottom | left, bottom | right]),
+    ("", every_corner),
     ("-top-left", [top | left]),
     ("-top-right", [top | right]),
     ("-bottom-left", [bottom | left]),
@@ -101,6 +99,12 @@ fn box_properties(flow: Flow) -> Map<Text, List<(Text, Int)>> {
 
   for (corner, places) in corners {
     record(edit found, "border{corner}-radius", "radius", places)
+    record(edit found, "corner{corner}-shape", "shape", places)
+  }
+
+  for (side, places) in sides {
+    [place] = places else continue
+    record(edit found, "corner{side}-shape", "shape", every_corner.filter(at => (at & place) != 0))
   }
 
   for (axis, size, places) in axes {
@@ -117,10 +121,108 @@ fn record(edit found: Map<Text, List<(Text, Int)>>, property: Str, quantity: Str
 }
 
 test "two properties of a box are refused just if they meet in every writing mode" {
-  boxes = flows().map(flow => box_properties(flow))
+  boxes = flows.map(flow => box_properties(flow))
   names = boxes[0].keys()
   for first in names {
     meeting = names.filter(second => boxes.all(box => box[first].any(set => box[second].has(set))))
     expect (first, names.filter(second => is_refused(first, second))) == (first, meeting)
+  }
+}
+
+// The other properties whose names start with another's. Each line has one, and then the endings
+// that CSS adds to it, whether or not they name its parts.
+const families = """
+  background attachment blend-mode clip color image origin position position-x position-y repeat
+  background size
+  border collapse image image-outset image-repeat image-slice image-source image-width spacing
+  caret animation color shape
+  clip path rule
+  color interpolation interpolation-filters scheme
+  column-rule color style width
+  contain intrinsic-size
+  container name type
+  content visibility
+  fill opacity rule
+  flex basis direction flow grow shrink wrap
+  font family feature-settings kerning language-override optical-sizing palette size size-adjust
+  font stretch style synthesis variant variation-settings weight
+  font-synthesis position small-caps style weight
+  font-variant alternates caps east-asian emoji ligatures numeric position
+  grid area auto-columns auto-flow auto-rows column row template template-areas template-columns
+  grid template-rows
+  grid-column end start
+  grid-row end start
+  interest-delay end start
+  list-style image position type
+  marker end mid start
+  mask border border-mode border-outset border-repeat border-slice border-source border-width clip
+  mask composite image mode origin position repeat size type
+  offset anchor distance path position rotate
+  outline color offset style width
+  overflow anchor clip-margin wrap
+  perspective origin
+  position anchor area try visibility
+  position-try fallbacks order
+  scroll-timeline axis name
+  stroke dasharray dashoffset linecap linejoin miterlimit opacity width
+  text-box edge trim
+  text-decoration color line skip-ink style thickness
+  text-emphasis color position style
+  text-wrap mode style
+  transform box origin style
+  transition behavior delay duration property timing-function
+  view-timeline axis inset name
+  white-space collapse
+  -webkit-text-stroke color width
+  """
+
+// These have longer namesakes, but aren't shorthands.
+const plain = """
+  clip color color-interpolation contain content fill font-size perspective position stroke
+  transform
+  """
+
+// These start with a shorthand's name, but it doesn't set them.
+const independent = """
+  background-blend-mode border-collapse border-spacing flex-direction flex-flow flex-wrap
+  font-palette font-synthesis grid-area grid-column grid-row mask-type outline-offset
+  overflow-anchor overflow-clip-margin overflow-wrap text-decoration-skip-ink text-emphasis-position
+  """
+
+fn family_members() -> List<Text> {
+  var found = Set<Text>()
+  for line in families.lines() {
+    words = line.words().list()
+    found.add(words[0])
+    for ending in words[1..] { found.add("{words[0]}-{ending}") }
+  }
+
+  found.keys()
+}
+
+test "a name that extends another is a part of it, unless CSS says otherwise" {
+  names = family_members()
+  for short in names {
+    longer = names.filter(name => name.starts_with("{short}-"))
+    parts =
+      longer.filter(name => not plain.words().has(short) and not independent.words().has(name))
+    expect longer.filter(name => is_refused(short, name)) == parts
+  }
+}
+
+test "a shorthand clashes with its parts that aren't named after it" {
+  for (shorthand, parts) in [
+    ("columns", "column-count column-height column-width"),
+    ("flex-flow", "flex-direction flex-wrap"),
+    ("font", "line-height"),
+    ("gap", "column-gap row-gap"),
+    ("grid-area", "grid-column-end grid-column-start grid-row-end grid-row-start"),
+    ("place-content", "align-content justify-content"),
+    ("place-items", "align-items justify-items"),
+    ("place-self", "align-self justify-self"),
+    ("vertical-align", "alignment-baseline baseline-shift baseline-source"),
+    ("white-space", "text-wrap-mode"),
+  ] {
+    expect parts.words().filter(part => not is_refused(shorthand, part)) == []
   }
 }
