@@ -7,10 +7,20 @@ import ./track { Track }
 
 const boxes: List<Text> = ["margin", "padding", "border", "scroll-margin", "scroll-padding"]
 const sides: List<Text> = ["top", "right", "bottom", "left"]
-const corners: List<Text> = ["top-left", "top-right", "bottom-right", "bottom-left"]
-const logical_corners: List<Text> = ["start-start", "start-end", "end-start", "end-end"]
 const line_parts: List<Text> = ["width", "style", "color"]
 const ends: List<Text> = ["start", "end"]
+
+// Each corner, and the two sides that meet there.
+const corners: List<(Text, Text, Text)> = [
+  ("top-left", "top", "left"),
+  ("top-right", "top", "right"),
+  ("bottom-right", "bottom", "right"),
+  ("bottom-left", "bottom", "left"),
+  ("start-start", "block-start", "inline-start"),
+  ("start-end", "block-start", "inline-end"),
+  ("end-start", "block-end", "inline-start"),
+  ("end-end", "block-end", "inline-end"),
+]
 
 // What each shorthand sets, including what it can only reset, as border does border-image. Some of
 // those are shorthands in turn.
@@ -102,12 +112,12 @@ fn known_shorthands() -> Map<Text, List<Text>> {
   var known = Map<Text, List<Text>>()
   known["inset"] = sides
   known["gap"] = ["row-gap", "column-gap"]
-  known["columns"] = ["column-width", "column-count"]
+  known["columns"] = ["column-width", "column-count", "column-height"]
   known["flex-flow"] = ["flex-direction", "flex-wrap"]
   known["grid-area"] = ["grid-row", "grid-column"]
   known["contain-intrinsic-size"] = ["contain-intrinsic-width", "contain-intrinsic-height"]
   known["white-space"] = ["white-space-collapse", "text-wrap-mode"]
-  known["border-radius"] = corners.map(corner => "border-{corner}-radius")
+  known["vertical-align"] = ["alignment-baseline", "baseline-shift", "baseline-source"]
   for part in line_parts {
     known["border-{part}"] = sides.map(side => "border-{side}-{part}")
   }
@@ -135,15 +145,17 @@ fn known_shorthands() -> Map<Text, List<Text>> {
     ("background", "color image position size repeat origin clip attachment"),
     ("background-position", "x y"),
     ("border-image", "source slice width outset repeat"),
+    ("caret", "color animation shape"),
     ("container", "name type"),
     ("flex", "grow shrink basis"),
     ("font", "style variant weight stretch size family"),
-    ("font-synthesis", "weight style small-caps"),
+    ("font-synthesis", "weight style small-caps position"),
     ("font-variant", "alternates caps east-asian emoji ligatures numeric position"),
     ("grid", "template auto-rows auto-columns auto-flow"),
     ("grid-column", "start end"),
     ("grid-row", "start end"),
     ("grid-template", "rows columns areas"),
+    ("interest-delay", "start end"),
     ("list-style", "type position image"),
     ("marker", "start mid end"),
     ("mask", "image position size repeat origin clip mode composite border"),
@@ -151,10 +163,14 @@ fn known_shorthands() -> Map<Text, List<Text>> {
     ("offset", "position path distance rotate anchor"),
     ("overflow", "x y"),
     ("overscroll-behavior", "x y"),
+    ("position-try", "order fallbacks"),
+    ("scroll-timeline", "name axis"),
+    ("text-box", "trim edge"),
     ("text-decoration", "line style color thickness"),
     ("text-emphasis", "style color"),
     ("text-wrap", "mode style"),
     ("transition", "property duration timing-function delay behavior"),
+    ("view-timeline", "name axis inset"),
     ("-webkit-text-stroke", "width color"),
   ] {
     known[shorthand] = suffixes.words().map(suffix => "{shorthand}-{suffix}")
@@ -169,6 +185,7 @@ fn known_shorthands() -> Map<Text, List<Text>> {
   font.append(resets.words().map(suffix => "font-{suffix}"))
 
   add_logical_parts(edit known)
+  add_corners(edit known)
   known
 }
 
@@ -186,9 +203,22 @@ fn add_logical_parts(edit known: Map<Text, List<Text>>) {
 
     add_part(edit known, "contain-intrinsic-size", "contain-intrinsic-{axis}-size")
   }
+}
 
-  for corner in logical_corners {
+fn add_corners(edit known: Map<Text, List<Text>>) {
+  for (corner, first, second) in corners {
     add_part(edit known, "border-radius", "border-{corner}-radius")
+    shape = "corner-{corner}-shape"
+    add_part(edit known, "corner-shape", shape)
+    add_part(edit known, "corner-{first}-shape", shape)
+    add_part(edit known, "corner-{second}-shape", shape)
+  }
+
+  // No writing mode starts at the bottom, so these always share a corner, which CSS has no name
+  // for.
+  for side in ["top", "block-start"] { add_part(edit known, "corner-{side}-shape", "a top corner") }
+  for side in ["bottom", "block-end"] {
+    add_part(edit known, "corner-{side}-shape", "a bottom corner")
   }
 }
 

@@ -7,15 +7,19 @@ test "every shorthand comes down to several longhands, each of them once" {
 
 test "a shorthand has as many longhands as CSS gives it, with the logical ones that it covers" {
   for (count, names) in [
-    (2, "columns container flex-flow gap"),
+    (2, "container flex-flow gap interest-delay position-try scroll-timeline text-box"),
     (2, "inset-block margin-inline padding-block scroll-margin-inline scroll-padding-block"),
     (2, "border-inline-color place-content place-items place-self text-wrap white-space"),
     (2, "text-emphasis -webkit-text-stroke"),
-    (3, "column-rule flex font-synthesis list-style marker outline"),
+    (3, "caret column-rule columns flex list-style marker outline vertical-align view-timeline"),
+    (4, "font-synthesis"),
     (4, "contain-intrinsic-size grid-area overflow overscroll-behavior text-decoration"),
     (5, "border-image offset transition"),
     (6, "border-block border-inline grid mask-border"),
-    (8, "border-radius border-style inset margin padding scroll-margin scroll-padding"),
+    (
+      8,
+      "border-radius border-style corner-shape inset margin padding scroll-margin scroll-padding",
+    ),
     (9, "background"),
     (14, "mask"),
     (19, "font"),

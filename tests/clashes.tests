@@ -182,12 +182,16 @@ const plain = """
   transform
   """
 
-// These start with a shorthand's name, but it doesn't set them.
+// These start with a shorthand's name, but it doesn't set them or their own parts.
 const independent = """
   background-blend-mode border-collapse border-spacing flex-direction flex-flow flex-wrap
   font-palette font-synthesis grid-area grid-column grid-row mask-type outline-offset
   overflow-anchor overflow-clip-margin overflow-wrap text-decoration-skip-ink text-emphasis-position
   """
+
+fn is_independent(name: Str, shorthand: Str) -> Bool {
+  independent.words().any(other => other != shorthand and name.starts_with(other))
+}
 
 fn family_members() -> List<Text> {
   var found = Set<Text>()
@@ -204,8 +208,7 @@ test "a name that extends another is a part of it, unless CSS says otherwise" {
   names = family_members()
   for short in names {
     longer = names.filter(name => name.starts_with("{short}-"))
-    parts =
-      longer.filter(name => not plain.words().has(short) and not independent.words().has(name))
+    parts = longer.filter(name => not plain.words().has(short) and not is_independent(name, short))
     expect longer.filter(name => is_refused(short, name)) == parts
   }
 }
