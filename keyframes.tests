@@ -234,6 +234,11 @@ test "a shorthand for all four sides clashes with a logical side" {
   expect timeline.css("x") fails :shorthand_clash("a", "margin", "margin-inline-start")
 }
 
+test "an older name for a property doesn't hide an overlap" {
+  timeline = parallel([grow("a", "gap"), grow("a", "grid-gap")])
+  expect timeline.css("x") fails :shorthand_clash("a", "gap", "grid-gap")
+}
+
 test "properties that only look related don't clash" {
   for (first, second) in [
     ("margin-top", "margin-left"),
