@@ -229,3 +229,30 @@ test "a shorthand clashes with its parts that aren't named after it" {
     expect parts.words().filter(part => not is_refused(shorthand, part)) == []
   }
 }
+
+const renamed: List<(Text, Text)> = [
+  ("color-adjust", "print-color-adjust"),
+  ("font-stretch", "font-width"),
+  ("grid-column-gap", "column-gap"),
+  ("grid-gap", "gap"),
+  ("grid-row-gap", "row-gap"),
+  ("page-break-after", "break-after"),
+  ("page-break-before", "break-before"),
+  ("page-break-inside", "break-inside"),
+  ("word-wrap", "overflow-wrap"),
+]
+
+fn all_names() -> List<Text> {
+  box_properties(flows[0]).keys()
+    + family_members()
+    + renamed.map(pair => pair.0)
+    + renamed.map(pair => pair.1)
+}
+
+test "it makes no difference which of its names a property is called by" {
+  names = all_names()
+  for (older, newer) in renamed {
+    expect names.filter(name => is_refused(older, name))
+      == names.filter(name => is_refused(newer, name))
+  }
+}
