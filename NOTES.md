@@ -26,3 +26,4 @@
 - A shorthand and one of its parts are refused on one element even if they change at different times, since every track spans the whole timeline.
 - A shorthand's parts include what it only resets, as `border` does `border-image`. Those of `all` are every property but `direction`, `unicode-bidi` and the custom ones.
 - A shorthand for every side also clashes with the logical sides, as `margin` does with `margin-inline-start`.
+- A property clashes with its older name, as `gap` does with `grid-gap`.

@@ -26,8 +26,22 @@ const corners: List<(Text, Text, Text)> = [
 // those are shorthands in turn.
 const shorthands: Map<Text, List<Text>> = known_shorthands()
 
-// The longhands that each shorthand comes down to.
-const expansions: Map<Text, List<Text>> = Map.of(shorthands.keys(), name => (name, expand(name)))
+// The older names that CSS has kept, each with the property's present name.
+const aliases: Map<Text, Text> = Map.of_pairs([
+  ("color-adjust", "print-color-adjust"),
+  ("font-stretch", "font-width"),
+  ("grid-column-gap", "column-gap"),
+  ("grid-gap", "gap"),
+  ("grid-row-gap", "row-gap"),
+  ("page-break-after", "break-after"),
+  ("page-break-before", "break-before"),
+  ("page-break-inside", "break-inside"),
+  ("word-wrap", "overflow-wrap"),
+])
+
+// The longhands that each shorthand or alias comes down to.
+const expansions: Map<Text, List<Text>> =
+  Map.of(shorthands.keys() + aliases.keys(), name => (name, expand(name)))
 
 pub fn refuse_clashes(tracks: [Track]) fails Problem {
   claim succeeds == every a in tracks {
@@ -102,7 +116,8 @@ fn longhands(property: Str) -> List<Text> {
 }
 
 fn expand(property: Str) -> List<Text> {
-  parts = shorthands.get(property) else return [property]
+  name: Text = aliases.get(property) else property
+  parts = shorthands.get(name) else return [name]
 
   // allow(may-not-terminate): the table is fixed, and no shorthand in it is a part of itself.
   parts.flat_map(part => expand(part))
