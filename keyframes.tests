@@ -239,6 +239,15 @@ test "an older name for a property doesn't hide an overlap" {
   expect timeline.css("x") fails :shorthand_clash("a", "gap", "grid-gap")
 }
 
+test "a vendor's prefix doesn't hide a clash" {
+  timeline = parallel([grow("a", "-webkit-mask"), grow("a", "-webkit-mask-size")])
+  expect timeline.css("x") fails :shorthand_clash("a", _, _)
+}
+
+test "a vendor's prefix doesn't hide one of the animation's own properties" {
+  expect grow("a", "-moz-animation-timing-function") fails :bad_property(_)
+}
+
 test "properties that only look related don't clash" {
   for (first, second) in [
     ("margin-top", "margin-left"),
