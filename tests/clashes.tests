@@ -156,7 +156,7 @@ const families = """
   list-style image position type
   marker end mid start
   mask border border-mode border-outset border-repeat border-slice border-source border-width clip
-  mask composite image mode origin position repeat size type
+  mask composite image mode origin position position-x position-y repeat size type
   offset anchor distance path position rotate
   outline color offset style width
   overflow anchor clip-margin wrap
@@ -254,5 +254,26 @@ test "it makes no difference which of its names a property is called by" {
   for (older, newer) in renamed {
     expect names.filter(name => is_refused(older, name))
       == names.filter(name => is_refused(newer, name))
+  }
+}
+
+const prefixes: List<Text> = ["-webkit-", "-moz-", "-ms-", "-o-"]
+
+test "properties with one vendor's prefix clash just as they do without it" {
+  names = family_members() + ["border-radius", "border-top-left-radius", "columns", "column-count"]
+  for first in names {
+    clashing = names.filter(second => is_refused(first, second))
+    for prefix in prefixes {
+      expect names.filter(second => is_refused(prefix + first, prefix + second)) == clashing
+    }
+  }
+}
+
+test "with any prefix, just the animation's own properties can't be changed" {
+  for prefix in prefixes + [""] {
+    for name in all_names() { expect change("a", prefix + name, "0", "1", 1s) succeeds }
+    for ending in ["", "-composition", "-delay", "-duration", "-name", "-timing-function"] {
+      expect change("a", "{prefix}animation{ending}", "0", "1", 1s) fails :bad_property(_)
+    }
   }
 }
