@@ -22,8 +22,9 @@
 - A definition is one `@keyframes` rule for one property. They're numbered in the order that they're first needed, and each element has a rule of its own that lists them.
 - Spaces around a selector, a property or a value are dropped. A property's case is ignored, unless it's a custom one. Values are compared as text, so `0` isn't `0px`.
 - A selector or a value can't have a comment, a brace outside a string, `</style`, `!important`, or an escape outside a string for anything but a digit or punctuation. A selector can't be a list.
-- `animation` and the `animation-` properties can't be changed.
+- `animation` and the `animation-` properties can't be changed, with or without a vendor's prefix.
 - A shorthand and one of its parts are refused on one element even if they change at different times, since every track spans the whole timeline.
 - A shorthand's parts include what it only resets, as `border` does `border-image`. Those of `all` are every property but `direction`, `unicode-bidi` and the custom ones.
 - A shorthand for every side also clashes with the logical sides, as `margin` does with `margin-inline-start`.
 - A property clashes with its older name, as `gap` does with `grid-gap`.
+- Two properties with the same vendor's prefix clash as they would without it.

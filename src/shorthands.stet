@@ -3,6 +3,7 @@
 // Every track spans the whole timeline, so of two such tracks on one element, a browser would only
 // ever show one. That's so even if their changes are at different times.
 import ./problem { Problem }
+import ./syntax { vendor_prefixes }
 import ./track { Track }
 
 const boxes: List<Text> = ["margin", "padding", "border", "scroll-margin", "scroll-padding"]
@@ -40,8 +41,7 @@ const aliases: Map<Text, Text> = Map.of_pairs([
 ])
 
 // The longhands that each shorthand or alias comes down to.
-const expansions: Map<Text, List<Text>> =
-  Map.of(shorthands.keys() + aliases.keys(), name => (name, expand(name)))
+const expansions: Map<Text, List<Text>> = known_expansions()
 
 pub fn refuse_clashes(tracks: [Track]) fails Problem {
   claim succeeds == every a in tracks {
@@ -115,6 +115,19 @@ fn longhands(property: Str) -> List<Text> {
   expansions.get(property) else return [property]
 }
 
+// A prefix carries over to the longhands. So a prefixed name doesn't clash with the plain one, as
+// people change both for the sake of older browsers.
+fn known_expansions() -> Map<Text, List<Text>> {
+  var known = Map<Text, List<Text>>()
+  for name in shorthands.keys() + aliases.keys() {
+    for prefix in vendor_prefixes + [""] {
+      known[prefix + name] = expand(name).map(part => prefix + part)
+    }
+  }
+
+  known
+}
+
 fn expand(property: Str) -> List<Text> {
   name: Text = aliases.get(property) else property
   parts = shorthands.get(name) else return [name]
@@ -175,6 +188,7 @@ fn known_shorthands() -> Map<Text, List<Text>> {
     ("marker", "start mid end"),
     ("mask", "image position size repeat origin clip mode composite border"),
     ("mask-border", "source slice width outset repeat mode"),
+    ("mask-position", "x y"),
     ("offset", "position path distance rotate anchor"),
     ("overflow", "x y"),
     ("overscroll-behavior", "x y"),

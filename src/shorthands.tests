@@ -21,7 +21,7 @@ test "a shorthand has as many longhands as CSS gives it, with the logical ones t
       "border-radius border-style corner-shape inset margin padding scroll-margin scroll-padding",
     ),
     (9, "background"),
-    (14, "mask"),
+    (15, "mask"),
     (19, "font"),
     (29, "border"),
   ] {

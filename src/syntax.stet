@@ -5,6 +5,8 @@ import ./containment {
   ends_well, follows_url, is_one_word, is_quoted, stays_in_place, string_ends_well, url_ends_well,
 }
 
+pub const vendor_prefixes: List<Text> = ["-webkit-", "-moz-", "-ms-", "-o-"]
+
 const quotes = ascii_set("\"'")
 const line_breaks = ascii_set("\n\r\x0c")
 const css_spaces = ascii_set(" \t\n\r\x0c")
@@ -20,8 +22,16 @@ pub fn is_selector(text: Str) -> Bool {
 // A keyframe ignores the properties of the animation itself, apart from its timing function, which
 // would replace a change's easing.
 pub fn is_property(name: Str) -> Bool {
-  unprefixed = name.trim_prefix("-webkit-")
+  unprefixed = without_vendor_prefix(name)
   is_identifier(name) and unprefixed != "animation" and not unprefixed.starts_with("animation-")
+}
+
+fn without_vendor_prefix(name: Str) -> Str {
+  for prefix in vendor_prefixes {
+    if name.strip_prefix(prefix) is some(rest) { return rest }
+  }
+
+  name
 }
 
 // CSS ignores the case of a property's name, unless it's a custom one.
