@@ -120,9 +120,9 @@ fn longhands(property: Str) -> List<Text> {
 fn known_expansions() -> Map<Text, List<Text>> {
   var known = Map<Text, List<Text>>()
   for name in shorthands.keys() + aliases.keys() {
-    for prefix in vendor_prefixes + [""] {
-      known[prefix + name] = expand(name).map(part => prefix + part)
-    }
+    parts = expand(name)
+    for prefix in vendor_prefixes { known[prefix + name] = parts.map(part => prefix + part) }
+    known[name] = parts
   }
 
   known
@@ -161,7 +161,8 @@ fn known_shorthands() -> Map<Text, List<Text>> {
   }
 
   for axis in ["inline", "block"] {
-    for box in boxes + ["inset"] { add_prefixed(edit known, "{box}-{axis}", ends) }
+    add_prefixed(edit known, "inset-{axis}", ends)
+    for box in boxes { add_prefixed(edit known, "{box}-{axis}", ends) }
 
     for end in ends { add_prefixed(edit known, "border-{axis}-{end}", line_parts) }
     for part in line_parts {
@@ -221,11 +222,9 @@ fn known_shorthands() -> Map<Text, List<Text>> {
 // Which side a logical property means depends on the page's writing mode, but a shorthand that sets
 // every side sets that one too.
 fn add_logical_parts(edit known: Map<Text, List<Text>>) {
+  with_axes = boxes + ["inset", "overflow", "overscroll-behavior"]
   for axis in ["inline", "block"] {
-    for box in boxes + ["inset", "overflow", "overscroll-behavior"] {
-      add_part(edit known, box, "{box}-{axis}")
-    }
-
+    for name in with_axes { add_part(edit known, name, "{name}-{axis}") }
     for part in line_parts {
       add_part(edit known, "border-{part}", "border-{axis}-{part}")
     }
