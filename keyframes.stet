@@ -2,6 +2,8 @@
 
 pub module
 
+must only panic explicitly
+
 import ./src/change as changes
 import ./src/containment
 import ./src/easing as easings
