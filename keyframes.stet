@@ -175,7 +175,13 @@ pub fn Timeline.add(edit self, step: Timeline, offset: Duration) fails Problem {
   if offset > longest_total - step.duration { fail :too_long }
 
   @duration = max(@duration, offset + step.duration)
-  @changes.append(step.changes.map(placed => placed.delayed(offset)))
+  @changes.append(step.changes.map(placed => delayed(placed, offset)))
+}
+
+fn delayed(placed: Change, delay: Duration) -> Change {
+  proved require 0s <= delay <= longest_total - placed.end
+
+  Change { ..placed, start: placed.start + delay, end: placed.end + delay }
 }
 
 // Returns a track for each property of each element, in the order that they were first mentioned.

@@ -12,10 +12,6 @@ pub data Change {
   end: Duration,
 } where 0s <= start < end
 
-pub fn Change.delayed(self, delay: Duration) -> Change {
-  Change { ..self, start: @start + delay, end: @end + delay }
-}
-
 pub spec fn Change.is_delayed(self, original: Change, micros: Int) -> Bool {
   @start.micros() == original.start.micros() + micros
     and @end.micros() == original.end.micros() + micros

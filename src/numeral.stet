@@ -1,8 +1,8 @@
 // Writes exact decimal numbers.
 
 // Returns units / 10^places with no trailing zeros, so 1250 with three places is "1.25".
-pub fn write(units: Int, places: Int) -> Text {
-  require units >= 0, places >= 0
+pub fn write(units: Int, places: Size) -> Text {
+  require units >= 0
 
   claim is_numeral(result)
   claim numerator(result) * 10.power(places) == units * denominator(result)
@@ -19,8 +19,8 @@ pub fn write(units: Int, places: Int) -> Text {
   with_point(kept, decimals)
 }
 
-fn with_point(units: Int, places: Int) -> Text {
-  require units >= 0, places >= 0
+fn with_point(units: Int, places: Size) -> Text {
+  require units >= 0
 
   claim is_numeral(result)
   claim numerator(result) == units and denominator(result) == 10.power(places)

@@ -42,7 +42,7 @@ fn add_keyframe(edit css: Text, property: Str, keyframe: Keyframe) {
   css.add(" }\n")
 }
 
-fn rule(element: Str, indexes: [Int], name: Str, timing: Str) -> Text {
+fn rule(element: Str, indexes: [Size], name: Str, timing: Str) -> Text {
   claim result == rule_text(element, indexes, name, timing)
 
   animations = indexes.map(index => "{name}-{index + 1} {timing}")
@@ -89,7 +89,7 @@ spec fn keyframe_text(property: [u8], keyframe: Keyframe) -> [u8] {
   start + " animation-timing-function: " + function + "; }\n"
 }
 
-spec fn rule_text(element: [u8], indexes: [Int], name: [u8], timing: [u8]) -> [u8] {
+spec fn rule_text(element: [u8], indexes: [Size], name: [u8], timing: [u8]) -> [u8] {
   opaque
 
   animations = indexes.map(index => name_text(name, index) + " " + timing)

@@ -7,8 +7,8 @@ import ./track { Track }
 
 pub data Sheet {
   definitions: List<Definition>,
-  chosen: List<Int>,            // The index of each track's definition.
-  rules: Map<Text, List<Int>>,  // The indexes of the definitions that each element plays.
+  chosen: List<Size>,            // The index of each track's definition.
+  rules: Map<Text, List<Size>>,  // The indexes of the definitions that each element plays.
   milliseconds: Text,
 }
 
@@ -27,7 +27,7 @@ pub fn Sheet.new(tracks: [Track], total: Total) -> Sheet {
 
 // Returns the distinct definitions in the order that they're first needed, and the index of each
 // track's.
-fn share_definitions(tracks: [Track], scale: Scale) -> (List<Definition>, List<Int>) {
+fn share_definitions(tracks: [Track], scale: Scale) -> (List<Definition>, List<Size>) {
   proved require every track in tracks {
     every stop in track.stops { 0s <= stop.time <= scale.total }
   }
@@ -35,7 +35,7 @@ fn share_definitions(tracks: [Track], scale: Scale) -> (List<Definition>, List<I
   claim define(result.0, result.1, tracks, scale.total)
   claim share(result.1, tracks)
 
-  var indexes = Map<Definition, Int>(), chosen = List<Int>()
+  var indexes = Map<Definition, Size>(), chosen = List<Size>()
   for track in tracks {
     invariant every i, entry in indexes.entry_list() { entry.value == i and chosen.has(i) }
 
@@ -56,12 +56,12 @@ fn share_definitions(tracks: [Track], scale: Scale) -> (List<Definition>, List<I
   (definitions, chosen)
 }
 
-fn list_by_element(tracks: [Track], chosen: [Int]) -> Map<Text, List<Int>> {
+fn list_by_element(tracks: [Track], chosen: [Size]) -> Map<Text, List<Size>> {
   require chosen.size == tracks.size
 
   claim assign(result, chosen, tracks)
 
-  var rules = Map<Text, List<Int>>()
+  var rules = Map<Text, List<Size>>()
   for i, track in tracks {
     invariant every seen in tracks[..i] { rules.has(seen.element) }
     invariant every element, indexes in rules {
@@ -94,7 +94,12 @@ pub spec fn Sheet.is_contained(self) -> Bool {
 }
 
 // Whether each track has a definition that shows it, and there are no others.
-spec fn define(definitions: [Definition], chosen: [Int], tracks: [Track], total: Duration) -> Bool {
+spec fn define(
+  definitions: [Definition],
+  chosen: [Size],
+  tracks: [Track],
+  total: Duration,
+) -> Bool {
   chosen.size == tracks.size
     and (every index in 0..definitions.size { chosen.has(index) })
     and every i, index in chosen {
@@ -103,7 +108,7 @@ spec fn define(definitions: [Definition], chosen: [Int], tracks: [Track], total:
 }
 
 // Whether identical tracks have the same definition.
-spec fn share(chosen: [Int], tracks: [Track]) -> Bool {
+spec fn share(chosen: [Size], tracks: [Track]) -> Bool {
   chosen.size == tracks.size and every i, a in tracks {
     every j, b in tracks {
       if a.property == b.property and identical(a.stops, b.stops) { chosen[i] == chosen[j] }
@@ -112,7 +117,7 @@ spec fn share(chosen: [Int], tracks: [Track]) -> Bool {
 }
 
 // Whether just the elements that have tracks have rules, and each lists just its own tracks, once.
-spec fn assign(rules: Map<Text, List<Int>>, chosen: [Int], tracks: [Track]) -> Bool {
+spec fn assign(rules: Map<Text, List<Size>>, chosen: [Size], tracks: [Track]) -> Bool {
   chosen.size == tracks.size
     and (every track in tracks { rules.has(track.element) })
     and every element, indexes in rules {
@@ -120,7 +125,7 @@ spec fn assign(rules: Map<Text, List<Int>>, chosen: [Int], tracks: [Track]) -> B
     }
 }
 
-spec fn played_by(element: Text, chosen: [Int], tracks: [Track]) -> [Int] {
+spec fn played_by(element: Text, chosen: [Size], tracks: [Track]) -> [Size] {
   require chosen.size >= tracks.size
 
   claim result.size == 0 or any track in tracks { track.element == element }
