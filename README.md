@@ -63,7 +63,7 @@ A call fails with a `Problem`, which prints as a message such as
 | `:overlap` | Two changes to the same property of an element overlap. They may touch. |
 | `:two_values_at_once` | A change starts just as another ends, but from a different value. Write `from: none`, or put `pause(1ms)` between them if you want the jump. |
 | `:no_start_value` | A property's first change has `from: none`. |
-| `:shorthand_clash` | An element has changes to two properties that set the same thing, such as `margin` and `margin-top`, or `all` and `opacity`. |
+| `:shorthand_clash` | An element has changes to two properties that set the same thing, such as `margin` and `margin-top`, `gap` and `grid-gap`, or `all` and `opacity`. |
 | `:bad_name`, `:bad_selector`, `:bad_property`, `:bad_value` | Some text would break the style sheet, or isn't allowed in a keyframe. |
 | `:duration_not_positive`, `:negative_wait`, `:too_long` | A time is out of range. |
 
@@ -71,12 +71,20 @@ A call fails with a `Problem`, which prints as a message such as
 
 - Each timeline on a page needs its own name, and an element can only play one timeline at a time.
 - Always use the same selector for an element. If two match it, a browser plays only one's tracks.
-- It doesn't know whether a property exists or takes your values. It knows the common shorthands,
-  but not aliases, or that `margin-inline-start` may mean `margin-left`.
+- It doesn't know whether a property exists or takes your values. Its table of shorthands and older
+  names may lack some.
+- It accepts two properties that are only the same on some pages, such as `margin-inline-start` and
+  `margin-left`, and a property beside its prefixed form. One of them may hide the other.
+- A browser may round percentages, and so merge stops that are under a ten-millionth of the timeline
+  apart.
+- The text is for a CSS file or HTML's `<style>`. A value can have markup in it, so escape the text
+  before you put it in an SVG's `<style>`.
 
 ## What's proved
 
-These hold for every call that returns. They don't rule out a panic, or running out of memory.
+No index, sum or range check inside the package can fail. That leaves one `panic` in
+src/percent.stet, the checks on arguments in the last section, and running out of memory. The rest
+of these hold for every call that returns.
 
 **Composing**
 - A sequence, a parallel group, a stagger or an `add` has each of its steps' changes once, at the
@@ -120,10 +128,13 @@ No test uses a real browser.
 - **That hostile text leaves the rest of the sheet alone.** Generated names and values have to be
   refused, or else be found in their places by a separate CSS parser. That also covers the refusal
   of a list of selectors.
+- **Which properties clash.** Every pair of a box's sides and corners is compared with a model of the
+  writing modes. Other properties are tried against their namesakes, under their older names and
+  with vendors' prefixes. The lists of names were written by hand.
 - **Which problem a refusal reports,** and the place that it names.
 - **By examples alone:** that real names and values are accepted, that a property's case is ignored,
-  that the `animation` properties are refused, what each shorthand and `all` sets, and the order of
-  tracks, definitions and rules.
+  that the `animation` properties are refused, what `all` sets, and the order of tracks, definitions
+  and rules.
 
 ## What's checked at run time
 

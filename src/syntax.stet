@@ -47,8 +47,8 @@ pub fn is_identifier(text: Str) -> Bool {
   not first.is_digit() and text != "--" and text.bytes.all(css_syntax.is_ident_byte)
 }
 
-// Whether text closes all that it opens, and can't end the declaration, the rule or the HTML
-// element that it's in. That also rules out `!important`, which makes a keyframe ignore a value.
+// Whether text closes all that it opens, and can't end the declaration, the rule or HTML's
+// <style> that it's in. That also rules out `!important`, which makes a keyframe ignore a value.
 pub fn is_self_contained(text: [u8]) -> Bool {
   claim if result { stays_in_place(text) }
 
