@@ -10,6 +10,7 @@ import ./src/easing as easings
 import ./src/percent { longest_total }
 import ./src/printer
 import ./src/problem
+import ./src/reversal
 import ./src/sheet { Sheet }
 import ./src/shorthands
 import ./src/syntax
@@ -158,6 +159,12 @@ pub fn stagger(gap: Duration, steps: [Timeline]) -> Timeline fails Problem {
   }
 
   whole
+}
+
+// Plays a step backward, pauses included, with each change's values swapped and its easing
+// mirrored.
+pub fn reverse(step: Timeline) -> Timeline fails Problem {
+  Timeline { changes: reversal.mirror_all(step.changes, step.duration), duration: step.duration }
 }
 
 // Starts a step at an offset from the start of this timeline, which grows if it has to.

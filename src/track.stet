@@ -140,7 +140,7 @@ fn stops_for(changes: [Change], total: Duration) -> List<Stop> fails Problem {
   stops
 }
 
-fn start_of(change: Change) -> Place {
+pub fn start_of(change: Change) -> Place {
   Place { element: change.element, property: change.property, time: change.start }
 }
 

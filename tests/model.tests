@@ -39,10 +39,13 @@ type Plan =
   | parallel(List<Plan>)
   | stagger(Duration, List<Plan>)
   | add(Plan, Plan, Duration)
+  | reverse(Plan)
 
 // Every time is a few ticks, and there are few names and values, so that changes often meet.
 fn random_plan(edit rng: random.Rng, depth: Int, tick: Duration) -> Plan {
   if depth > 0 and rng.below(5) > 0 {
+    if rng.below(8) == 0 { return :reverse(random_plan(edit rng, depth - 1, tick)) }
+
     if rng.below(5) == 0 {
       base = random_plan(edit rng, depth - 1, tick)
       step = random_plan(edit rng, depth - 1, tick)
@@ -99,6 +102,28 @@ fn random_easing(edit rng: random.Rng) -> (Easing, Text) {
   }
 }
 
+// Returns how CSS spells an easing's mirror image.
+fn mirrored(timing_function: Str) -> Text {
+  var pairs: List<(Text, Text)> = [
+    ("linear", "linear"),
+    ("ease-in-out", "ease-in-out"),
+    ("ease-in", "ease-out"),
+    ("ease", "cubic-bezier(0.75, 0, 0.75, 0.9)"),
+  ]
+
+  for n in 1..=9 {
+    pairs.push(("steps({n})", "steps({n}, start)"))
+    pairs.push(("cubic-bezier(0.{n}, -0.25, 1, 1.5)", "cubic-bezier(0, -0.5, 0.{10 - n}, 1.25)"))
+  }
+
+  for (first, second) in pairs {
+    if timing_function == first { return second }
+    if timing_function == second { return first }
+  }
+
+  panic("not a generated easing")
+}
+
 fn build(plan: Plan) -> Timeline {
   match plan {
     :change(e) => keyframes.change(e.element, e.property, e.from, e.to, e.duration, e.easing)
@@ -111,13 +136,17 @@ fn build(plan: Plan) -> Timeline {
       timeline.add(build(step), offset)
       timeline
     }
+    :reverse(step) => keyframes.reverse(build(step))
   }
 }
 
 data Event { what: Edit, start: Duration, end: Duration }
 
+// A step that has to be reversed has no value to start from at these places.
+data Irreversible { places: List<keyframes.Place> }
+
 // Lists a plan's changes, and returns when it ends.
-fn schedule(plan: Plan, start: Duration, edit events: List<Event>) -> Duration {
+fn schedule(plan: Plan, start: Duration, edit events: List<Event>) -> Duration fails Irreversible {
   var end = start
   match plan {
     :change(what) => {
@@ -134,9 +163,27 @@ fn schedule(plan: Plan, start: Duration, edit events: List<Event>) -> Duration {
       end = schedule(base, start, edit events)
       end = max(end, schedule(step, start + offset, edit events))
     }
+    :reverse(step) => {
+      var forward = List<Event>()
+      end += schedule(step, 0s, edit forward)
+      places = flaws(forward).filter(found => found.0 == :no_start_value).map(found => found.1)
+      if not places.is_empty() { fail Irreversible { places } }
+
+      for event in forward {
+        what = backward(event, forward)
+        events.push(Event { what, start: end - event.end, end: end - event.start })
+      }
+    }
   }
 
   end
+}
+
+fn backward(event: Event, events: [Event]) -> Edit {
+  what = event.what
+  earlier = events_of(events, what.element, what.property).filter(peer => peer.start < event.start)
+  to: Text = what.from else earlier.max_by(peer => peer.start)?.what.to else panic("no value")
+  Edit { ..what, from: what.to, to, timing_function: mirrored(what.timing_function) }
 }
 
 fn events_of(events: [Event], element: Str, property: Str) -> List<Event> {
@@ -188,7 +235,14 @@ fn expected_motions(events: [Event], time: Duration) -> List<Motion> {
 // Returns the CSS, or the message that it was refused with.
 fn compare_with_model(plan: Plan, tick: Duration, repeat: Repeat) -> Text {
   var events = List<Event>()
-  total = schedule(plan, 0s, edit events)
+  total = schedule(plan, 0s, edit events) catch irreversible {
+    _ = build(plan) catch problem {
+      expect problem is :no_start_value(place) and irreversible.places.has(place)
+      return "can't reverse"
+    }
+
+    panic("a step with no start value was reversed")
+  }
 
   css = build(plan).css("x", repeat) catch problem {
     if problem is :shorthand_clash(element, first, second) {
@@ -233,7 +287,7 @@ fn sound_plan(edit rng: random.Rng, tries: Int, tick: Duration) -> Plan {
     step = random_plan(edit rng, 1, tick)
     larger = Plan.add(plan, step, tick * rng.below(16))
     var events = List<Event>()
-    _ = schedule(larger, 0s, edit events)
+    _ = schedule(larger, 0s, edit events) catch _ { continue }
     if is_sound(events) { plan = larger }
   }
 
@@ -264,7 +318,7 @@ test "the generated plans reach every value, a jump, sharing and each refusal, a
   expect outcomes.count(outcome => outcome.starts_with("@keyframes")) > outcomes.size / 2
   expect outcomes.any(outcome => outcome.count(" both") > outcome.count("@keyframes"))
   refusals: List<Text> = ["before another", "`from` value", "different value", "would hide"]
-  for sign in values + refusals + ["step-end"] {
+  for sign in values + refusals + ["step-end", "can't reverse", "(0.75, 0, 0.75, 0.9)"] {
     expect outcomes.any(outcome => outcome.contains(sign))
   }
 }

@@ -1,0 +1,158 @@
+// Reversing a step, repeating it, and playing it back and forth.
+import keyframes { Easing, Place, Timeline, change, parallel, pause, reverse, sequence, stagger }
+import ./parser
+
+fn fade(from: Str?, to: Str, easing: Easing = :linear) -> Timeline {
+  change("#a", "opacity", from, to, 100ms, easing)
+}
+
+fn describe(timeline: Timeline) -> List<Text> {
+  timeline.changes.map(placed => {
+    values = "{placed.from else "none"} to {placed.to}"
+    "{placed.element} {placed.start}-{placed.end} {values} {placed.easing.css()}"
+  })
+}
+
+// Returns one definition's stops as they're printed, such as "40% 0.5 linear".
+fn stops(timeline: Timeline, definition: Int = 0) -> List<Text> {
+  css = timeline.css("x")
+  parser.rules(parser.rules(css)[definition].body).map(keyframe => {
+    values = parser.declarations(keyframe.body).map(declaration => declaration.value)
+    "{keyframe.prelude} {values.join(" ")}"
+  })
+}
+
+fn entrance() -> Timeline {
+  cards = ["#a", "#b"]
+  sequence([
+    change("#title", "opacity", "0", "1", 400ms, :ease_out),
+    stagger(100ms, cards.map(card => change(card, "translate", "-100vw", "0", 500ms))),
+  ])
+}
+
+test "a reversed step leaves the way that it came in" {
+  exit = reverse(entrance())
+  expect exit.duration == 1s
+  expect describe(exit) == [
+    "#title 600ms-1s 1 to 0 ease-in",
+    "#a 100ms-600ms 0 to -100vw cubic-bezier(0.75, 0, 0.75, 0.9)",
+    "#b 0s-500ms 0 to -100vw cubic-bezier(0.75, 0, 0.75, 0.9)",
+  ]
+
+  expect stops(exit) == ["0% 1", "60% 1 ease-in", "100% 0"]
+}
+
+test "reversing twice gives the original's style sheet" {
+  expect reverse(reverse(entrance())).css("x") == entrance().css("x")
+}
+
+test "a step's reverse can follow it at once" {
+  expect sequence([entrance(), reverse(entrance())]).css("x").contains(" 2000ms both")
+}
+
+test "reversing keeps the pauses, and takes a missing start value from the previous change" {
+  step = sequence([fade("0", "1", :steps(4)), pause(100ms), fade(none, "0.5"), pause(200ms)])
+  expect stops(reverse(step))
+    == ["0% 0.5", "40% 0.5 linear", "60% 1", "80% 1 steps(4, start)", "100% 0"]
+}
+
+test "the previous change is the one before it in time, however they were listed" {
+  var step = sequence([pause(200ms), fade(none, "3")])
+  step.add(fade(none, "2"), offset: 100ms)
+  step.add(fade("0", "1"), offset: 0s)
+  expect stops(reverse(step)) == ["0% 3 linear", "33.3333% 2 linear", "66.6667% 1 linear", "100% 0"]
+}
+
+test "a reversed jump still comes after its pause" {
+  step = sequence([
+    change("#a", "left", "0px", "10px", 100ms, :linear),
+    pause(200ms),
+    change("#a", "left", "50px", "60px", 100ms, :linear),
+  ])
+
+  expect stops(reverse(step))
+    == ["0% 60px linear", "25% 50px step-end", "75% 10px linear", "100% 0px"]
+}
+
+test "another element or property doesn't give a change its start value" {
+  other = each(change("#b", "opacity", "0", "1", 1s), change("#a", "top", "0", "1", 1s))
+  expect reverse(sequence([other, fade(none, "1")])) fails :no_start_value(Place {
+    element: "#a",
+    property: "opacity",
+    time: 1s,
+  })
+}
+
+test "a reversed pause is that pause" {
+  backward = reverse(pause(1s))
+  expect backward.duration == 1s and backward.changes.is_empty()
+}
+
+// Returns how far an easing has gone at a fraction of its time, by the definitions in CSS.
+fn progress(easing: Easing, time: F64) -> F64 {
+  match easing {
+    :linear => time
+    :ease => curve_at(time, 0.25, 0.1, 0.25, 1.0)
+    :ease_in => curve_at(time, 0.42, 0.0, 1.0, 1.0)
+    :ease_out => curve_at(time, 0.0, 0.0, 0.58, 1.0)
+    :ease_in_out => curve_at(time, 0.42, 0.0, 0.58, 1.0)
+    :cubic_bezier(x1, y1, x2, y2) => curve_at(time, x1, y1, x2, y2)
+    :steps(count) => (time * F64(count)).floor() / F64(count)
+    :early_steps(count) => ((time * F64(count)).floor() + 1.0) / F64(count)
+  }
+}
+
+fn curve_at(time: F64, x1: F64, y1: F64, x2: F64, y2: F64) -> F64 {
+  var low = 0.0, high = 1.0
+  for _ in 0..50 {
+    middle = (low + high) / 2.0
+    if bezier(middle, x1, x2) < time { low = middle } else { high = middle }
+  }
+
+  bezier(low, y1, y2)
+}
+
+fn bezier(t: F64, first: F64, second: F64) -> F64 {
+  3.0 * (1.0 - t) * t * ((1.0 - t) * first + t * second) + t * t * t
+}
+
+// Returns the number that a timeline's first track shows at a time, if it's changing then.
+fn shown_at(timeline: Timeline, time: Duration) -> F64? {
+  own = timeline.tracks()[0].stops
+  index = try own.find_last_where(stop => stop.time <= time)
+  (first, next) = (own[index], own[index + 1])
+  (from, to) = (try first.value.to_float(), try next.value.to_float())
+  fraction = F64((time - first.time).micros()) / F64((next.time - first.time).micros())
+  from + (to - from) * progress(try first.easing, fraction)
+}
+
+test "during each change, a reversed step shows what the original does at the mirrored time" {
+  easing: Easing = each(
+    :linear,
+    :ease,
+    :ease_in,
+    :ease_out,
+    :ease_in_out,
+    :cubic_bezier(0.75, 0.0, 0.75, 0.9),
+    :cubic_bezier(1.0 / 3.0, 1.56, 0.64, -2.0 / 7.0),
+    :steps(4),
+    :early_steps(5),
+  )
+
+  step = sequence([fade("2", "7", easing), pause(30ms), fade(none, "-1", easing), pause(50ms)])
+  for placed in step.changes {
+    for ms in 0..100 {
+      time = placed.start + ms * 1ms + 500us  // No jump falls on one of these.
+      original = shown_at(step, time) else panic("not changing")
+      mirrored = shown_at(reverse(step), step.duration - time) else panic("not changing")
+      expect (mirrored - original).abs() < 1e-7
+    }
+  }
+}
+
+test "reversing hides no flaw" {
+  expect reverse(stagger(100ms - 1us, [fade("0", "1"), fade(none, "0")])).tracks() fails :overlap(_)
+  expect reverse(sequence([fade("0", "1"), fade("0", "1")])).tracks() fails :two_values_at_once(_)
+  expect reverse(parallel([fade("0", "1"), change("#a", "all", "unset", "revert", 1s)]))
+    .tracks() fails :shorthand_clash("#a", _, _)
+}
