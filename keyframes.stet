@@ -9,7 +9,8 @@ import ./src/containment
 import ./src/easing as easings
 import ./src/percent { longest_total }
 import ./src/printer
-import ./src/problem
+import ./src/problem { most_repeated_changes }
+import ./src/restart
 import ./src/reversal
 import ./src/sheet { Sheet }
 import ./src/shorthands
@@ -161,10 +162,37 @@ pub fn stagger(gap: Duration, steps: [Timeline]) -> Timeline fails Problem {
   whole
 }
 
-// Plays a step backward, pauses included, with each change's values swapped and its easing
+// Plays a step backward, pauses included. Each change's values are swapped, and its easing is
 // mirrored.
 pub fn reverse(step: Timeline) -> Timeline fails Problem {
   Timeline { changes: reversal.mirror_all(step.changes, step.duration), duration: step.duration }
+}
+
+// Plays a step a number of times, each one gap after the one before it ends. If a property would
+// have to jump just as a play ends, its last change in that play ends 0.1ms early.
+pub fn repeat(step: Timeline, count: Int, gap: Duration = 0s) -> Timeline fails Problem {
+  var whole = pause(duration_of_plays(step, count, gap))
+  if step.changes.is_empty() { return whole }
+
+  cut = Timeline { ..step, changes: restart.make_room(step.changes, step.duration) }
+  for play in 0..count {
+    is_followed_at_once = gap == 0s and play < count - 1
+    whole.add(if is_followed_at_once { cut } else { step }, offset: (step.duration + gap) * play)
+  }
+
+  whole
+}
+
+// Returns how long a step's plays last, or refuses them before any of them is built.
+fn duration_of_plays(step: Timeline, count: Int, gap: Duration) -> Duration fails Problem {
+  if count < 1 { fail :count_not_positive(count) }
+  if gap < 0s { fail :negative_wait(gap) }
+
+  duration = step.duration * count + gap * (count - 1)
+  if duration > longest_total { fail :too_long }
+  if step.changes.size > most_repeated_changes / count { fail :too_many_changes }
+
+  duration
 }
 
 // Starts a step at an offset from the start of this timeline, which grows if it has to.

@@ -1,6 +1,9 @@
 // Everything that the package can refuse.
 import ./percent { longest_total }
 
+// The most changes that all the plays of a repeat, or of a back and forth, can have.
+pub const most_repeated_changes = 1_000_000
+
 // The start of the change that was refused.
 pub data Place { element: Text, property: Text, time: Duration }
 
@@ -20,6 +23,8 @@ pub type Problem =
   | no_start_value(Place)
   | two_values_at_once(Place)
   | shorthand_clash(element: Text, first: Text, second: Text)
+  | count_not_positive(Int)
+  | too_many_changes
 
 pub Problem is Shown {
   fn text(self) -> Text {
@@ -36,6 +41,9 @@ pub Problem is Shown {
       :two_values_at_once(place) => "{place}: a change starts just as another ends, but from a different value, so it needs a pause before it"
       :shorthand_clash(element, first, second) =>
         "{first} and {second} of {element} set the same property, so one would hide the other"
+      :count_not_positive(count) => "a step has to play at least 1 time, and not {count}"
+      :too_many_changes =>
+        "a step's plays can't have more than {most_repeated_changes.with_commas()} changes in all"
     }
   }
 }

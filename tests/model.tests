@@ -40,11 +40,18 @@ type Plan =
   | stagger(Duration, List<Plan>)
   | add(Plan, Plan, Duration)
   | reverse(Plan)
+  | repeat(Plan, Int, Duration)
 
 // Every time is a few ticks, and there are few names and values, so that changes often meet.
 fn random_plan(edit rng: random.Rng, depth: Int, tick: Duration) -> Plan {
   if depth > 0 and rng.below(5) > 0 {
     if rng.below(8) == 0 { return :reverse(random_plan(edit rng, depth - 1, tick)) }
+
+    if rng.below(5) == 0 {
+      step = random_plan(edit rng, depth - 1, tick)
+      gap = if rng.below(3) == 0 { tick / 4 } else { 0s }
+      return :repeat(step, 1 + rng.below(3), gap)
+    }
 
     if rng.below(5) == 0 {
       base = random_plan(edit rng, depth - 1, tick)
@@ -137,6 +144,7 @@ fn build(plan: Plan) -> Timeline {
       timeline
     }
     :reverse(step) => keyframes.reverse(build(step))
+    :repeat(step, count, gap) => keyframes.repeat(build(step), count, gap)
   }
 }
 
@@ -174,9 +182,31 @@ fn schedule(plan: Plan, start: Duration, edit events: List<Event>) -> Duration f
         events.push(Event { what, start: end - event.end, end: end - event.start })
       }
     }
+    :repeat(step, count, gap) => {
+      var play = List<Event>()
+      end = schedule(step, start, edit play)
+      for _ in 1..count {
+        var next = List<Event>()
+        end = schedule(step, end + gap, edit next)
+        events.append(play.map(event => ended_before(event, next)))
+        play = next
+      }
+
+      events.append(play)
+    }
   }
 
   end
+}
+
+// Ends a change early if the next play restarts its property, and it's long enough.
+fn ended_before(event: Event, next_play: [Event]) -> Event {
+  peers = events_of(next_play, event.what.element, event.what.property)
+  first = peers.min_by(peer => peer.start) else panic("the plays differ")
+  restarts = first.start == event.end and first.what.from is some(from) and from != event.what.to
+  if not restarts or event.end - event.start <= 100us { return event }
+
+  Event { ..event, end: event.end - 100us }
 }
 
 fn backward(event: Event, events: [Event]) -> Edit {
@@ -271,8 +301,12 @@ fn compare_with_model(plan: Plan, tick: Duration, repeat: Repeat) -> Text {
   for element in elements {
     for property in properties {
       own = events_of(events, element, property)
-      for ticks in 0..total / tick {
-        expect sheet.motions(element, property, tick * ticks) == expected_motions(own, tick * ticks)
+
+      // A repeat can put a change's ends between ticks.
+      var times = own.flat_map(event => [event.start, event.end]).filter(time => time < total)
+      for ticks in 0..total / tick { times.push(tick * ticks) }
+      for time in times {
+        expect sheet.motions(element, property, time) == expected_motions(own, time)
       }
     }
   }
@@ -296,7 +330,7 @@ fn sound_plan(edit rng: random.Rng, tries: Int, tick: Duration) -> Plan {
 
 fn compare_random_plans(seed: u32) -> List<Text> {
   var rng = random.new(seed), outcomes = List<Text>()
-  for tick in [1us, 7us, 333ms, 1h + 1us, 1_000_000h + 1us] {
+  for tick in [1us, 7us, 50us, 333ms, 1h + 1us, 1_000_000h + 1us] {
     for depth in 1..=4 {
       repeat: Repeat = if rng.below(4) == 0 { :forever } else { :times(1 + rng.below(3)) }
       outcomes.push(compare_with_model(random_plan(edit rng, depth, tick), tick, repeat))

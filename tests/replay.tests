@@ -1,5 +1,7 @@
 // Reversing a step, repeating it, and playing it back and forth.
-import keyframes { Easing, Place, Timeline, change, parallel, pause, reverse, sequence, stagger }
+import keyframes {
+  Easing, Place, Timeline, change, parallel, pause, repeat, reverse, sequence, stagger,
+}
 import ./parser
 
 fn fade(from: Str?, to: Str, easing: Easing = :linear) -> Timeline {
@@ -155,4 +157,105 @@ test "reversing hides no flaw" {
   expect reverse(sequence([fade("0", "1"), fade("0", "1")])).tracks() fails :two_values_at_once(_)
   expect reverse(parallel([fade("0", "1"), change("#a", "all", "unset", "revert", 1s)]))
     .tracks() fails :shorthand_clash("#a", _, _)
+}
+
+fn spin(duration: Duration = 1s) -> Timeline {
+  change("#a", "rotate", "0deg", "360deg", duration, :linear)
+}
+
+fn spin_and_fade() -> Timeline {
+  parallel([spin(), change("#b", "opacity", "0", "1", 600ms, :linear)])
+}
+
+test "a change ends 0.1ms early if the next play restarts its property, and no other does" {
+  twice = repeat(spin_and_fade(), 2)
+  expect twice.duration == 2s
+  expect stops(twice, 0)
+    == ["0% 0deg linear", "49.995% 360deg step-end", "50% 0deg linear", "100% 360deg"]
+  expect stops(twice, 1) == ["0% 0 linear", "30% 1 step-end", "50% 0 linear", "80% 1", "100% 1"]
+}
+
+test "a gap comes between plays, and leaves each of them whole" {
+  twice = repeat(spin_and_fade(), 2, gap: 500ms)
+  expect twice.duration == 2500ms
+  expect stops(twice) == ["0% 0deg linear", "40% 360deg step-end", "60% 0deg linear", "100% 360deg"]
+  expect repeat(spin(), 2, gap: 1us).changes[0].end == 1s
+}
+
+test "a jump that isn't between two plays is still refused" {
+  timeline = each(
+    sequence([spin_and_fade(), spin_and_fade()]),
+    sequence([repeat(spin(), 2), spin()]),
+    sequence([spin(), repeat(spin(), 2)]),
+    repeat(sequence([spin(), spin()]), 2),
+  )
+
+  expect timeline.css("x") fails :two_values_at_once(_)
+}
+
+test "a change of 0.1ms or less can't make room for a restart" {
+  expect repeat(spin(each(1us, 100us)), 2).css("x") fails :two_values_at_once(_)
+  expect repeat(spin(101us), 2).tracks()[0].stops.map(stop => stop.time) == [0s, 1us, 101us, 202us]
+}
+
+fn dip() -> Timeline { sequence([fade(none, "0.5"), fade("0.5", "1")]) }
+
+test "a change with no start value continues from the play before" {
+  expect stops(sequence([fade("0", "1"), repeat(dip(), 2)]))
+    == ["0% 0 linear", "20% 1 linear", "40% 0.5 linear", "60% 1 linear", "80% 0.5 linear", "100% 1"]
+  expect reverse(dip()) fails :no_start_value(_)
+}
+
+test "a property that ends where it started doesn't restart" {
+  step = sequence([fade("0", "1"), fade(none, "0")])
+  expect repeat(step, 2) == sequence([step, step])
+}
+
+test "one play is the step itself, whatever the gap" {
+  expect repeat(spin_and_fade(), 1, gap: each(0s, 1s, Int.max_value() * 1us)) == spin_and_fade()
+}
+
+test "a repeat of a repeat restarts between all of its plays" {
+  expect repeat(repeat(spin(), 2), 3) == repeat(spin(), 6)
+}
+
+test "a reversed repeat holds before each of its jumps" {
+  expect stops(reverse(repeat(spin(), 2)))
+    == ["0% 360deg linear", "50% 0deg step-end", "50.005% 360deg linear", "100% 0deg"]
+}
+
+test "ending early hides no overlap" {
+  var step = spin()
+  step.add(spin(50us), offset: 1s - 100us)
+  expect repeat(step, each(1, 2, 3)).tracks() fails :overlap(_)
+}
+
+test "a repeat is refused for its count, then its gap, then its length, then its changes" {
+  expect repeat(spin(), each(0, -1, Int.min_value()), gap: -1ms) fails :count_not_positive(_)
+  expect repeat(spin(), each(1, Int.max_value()), gap: -1us) fails :negative_wait(_)
+  expect repeat(spin(), Int.max_value()) fails :too_long
+  expect repeat(spin(), 2, gap: Int.max_value() * 1us) fails :too_long
+  expect repeat(spin(), each(1_000_001, 10.pow(12))) fails :too_many_changes
+  expect repeat(spin_and_fade(), 500_001) fails :too_many_changes
+}
+
+fn refusal(count: Int) -> Text {
+  _ = repeat(spin(), count) catch problem { return "{problem}" }
+  "accepted"
+}
+
+expect refusal(-2) == "a step has to play at least 1 time, and not -2"
+expect refusal(1_000_001) == "a step's plays can't have more than 1,000,000 changes in all"
+
+test "a million plays don't drift" {
+  timeline = repeat(spin(), 1_000_000)
+  expect timeline.duration == 1_000_000s
+  expect timeline.changes[999_999].start == 999_999s
+}
+
+test "a step with no changes repeats at once" {
+  expect repeat(pause(1us), 10.pow(18)).duration == 10.pow(18) * 1us
+  expect repeat(pause(1us), 10.pow(18) + 1) fails :too_long
+  expect repeat(pause(0s), 10.pow(18) + 1, gap: 1us).duration == 10.pow(18) * 1us
+  expect repeat(pause(0s), Int.max_value()).duration == 0s
 }
