@@ -183,6 +183,21 @@ pub fn repeat(step: Timeline, count: Int, gap: Duration = 0s) -> Timeline fails 
   whole
 }
 
+// Plays a step forward, then reversed, and so on, so a count of 2 is there and back. Each play
+// starts one gap after the one before it ends.
+pub fn back_and_forth(step: Timeline, count: Int, gap: Duration = 0s) -> Timeline fails Problem {
+  var whole = pause(duration_of_plays(step, count, gap))
+  if step.changes.is_empty() { return whole }
+  if count == 1 { return step }
+
+  backward = reverse(step)
+  for play in 0..count {
+    whole.add(if play % 2 == 0 { step } else { backward }, offset: (step.duration + gap) * play)
+  }
+
+  whole
+}
+
 // Returns how long a step's plays last, or refuses them before any of them is built.
 fn duration_of_plays(step: Timeline, count: Int, gap: Duration) -> Duration fails Problem {
   if count < 1 { fail :count_not_positive(count) }

@@ -41,6 +41,7 @@ type Plan =
   | add(Plan, Plan, Duration)
   | reverse(Plan)
   | repeat(Plan, Int, Duration)
+  | back_and_forth(Plan, Int, Duration)
 
 // Every time is a few ticks, and there are few names and values, so that changes often meet.
 fn random_plan(edit rng: random.Rng, depth: Int, tick: Duration) -> Plan {
@@ -50,7 +51,9 @@ fn random_plan(edit rng: random.Rng, depth: Int, tick: Duration) -> Plan {
     if rng.below(5) == 0 {
       step = random_plan(edit rng, depth - 1, tick)
       gap = if rng.below(3) == 0 { tick / 4 } else { 0s }
-      return :repeat(step, 1 + rng.below(3), gap)
+      count = 1 + rng.below(3)
+      if rng.below(3) == 0 { return :back_and_forth(step, count, gap) }
+      return :repeat(step, count, gap)
     }
 
     if rng.below(5) == 0 {
@@ -145,6 +148,7 @@ fn build(plan: Plan) -> Timeline {
     }
     :reverse(step) => keyframes.reverse(build(step))
     :repeat(step, count, gap) => keyframes.repeat(build(step), count, gap)
+    :back_and_forth(step, count, gap) => keyframes.back_and_forth(build(step), count, gap)
   }
 }
 
@@ -193,6 +197,13 @@ fn schedule(plan: Plan, start: Duration, edit events: List<Event>) -> Duration f
       }
 
       events.append(play)
+    }
+    :back_and_forth(step, count, gap) => {
+      end = schedule(step, start, edit events)
+      for number in 2..=count {
+        play = if number % 2 == 0 { Plan.reverse(step) } else { step }
+        end = schedule(play, end + gap, edit events)
+      }
     }
   }
 

@@ -1,6 +1,7 @@
 // Reversing a step, repeating it, and playing it back and forth.
 import keyframes {
-  Easing, Place, Timeline, change, parallel, pause, repeat, reverse, sequence, stagger,
+  Easing, Place, Timeline, back_and_forth, change, parallel, pause, repeat, reverse, sequence,
+  stagger,
 }
 import ./parser
 
@@ -258,4 +259,45 @@ test "a step with no changes repeats at once" {
   expect repeat(pause(1us), 10.pow(18) + 1) fails :too_long
   expect repeat(pause(0s), 10.pow(18) + 1, gap: 1us).duration == 10.pow(18) * 1us
   expect repeat(pause(0s), Int.max_value()).duration == 0s
+}
+
+fn scale(element: Str, from: Str, to: Str, easing: Easing) -> Timeline {
+  change(element, "scale", from, to, 200ms, easing)
+}
+
+test "back and forth alternates, and shares a definition with the same plays written by hand" {
+  overshoot = Easing.cubic_bezier(0.34, 1.56, 0.64, 1.0)
+  pulse = back_and_forth(scale("#a", "1", "1.2", overshoot), 3, gap: 100ms)
+  expect pulse.duration == 800ms
+  expect describe(pulse) == [
+    "#a 0s-200ms 1 to 1.2 cubic-bezier(0.34, 1.56, 0.64, 1)",
+    "#a 300ms-500ms 1.2 to 1 cubic-bezier(0.36, 0, 0.66, -0.56)",
+    "#a 600ms-800ms 1 to 1.2 cubic-bezier(0.34, 1.56, 0.64, 1)",
+  ]
+
+  grow = scale("#b", "1", "1.2", overshoot)
+  shrink = scale("#b", "1.2", "1", :cubic_bezier(0.36, 0.0, 0.66, -0.56))
+  by_hand = sequence([grow, pause(100ms), shrink, pause(100ms), grow])
+  expect parallel([pulse, by_hand]).css("x").count("@keyframes") == 1
+}
+
+test "back and forth shortens nothing, and its forward plays are the step's own" {
+  step = sequence([fade("0", "1", :cubic_bezier(1.0 / 3.0, 0.0, 1.0, 1.0)), fade(none, "2")])
+  expect back_and_forth(step, 4) == sequence([step, reverse(step), step, reverse(step)])
+  expect back_and_forth(step, 4).css("x") succeeds
+}
+
+test "only one play back and forth needs no start value" {
+  expect back_and_forth(dip(), 1, gap: each(0s, 1s)) == dip()
+  expect back_and_forth(dip(), each(2, 3)) fails :no_start_value(_)
+}
+
+test "back and forth has the limits of a repeat, and they come before reversing" {
+  expect back_and_forth(dip(), 0, gap: -1ms) fails :count_not_positive(0)
+  expect back_and_forth(dip(), each(1, Int.max_value()), gap: -1us) fails :negative_wait(_)
+  expect back_and_forth(dip(), Int.max_value()) fails :too_long
+  expect back_and_forth(dip(), each(500_001, 10.pow(12))) fails :too_many_changes
+  expect back_and_forth(pause(1us), 10.pow(18)).duration == 10.pow(18) * 1us
+  expect back_and_forth(pause(1us), 10.pow(18) + 1) fails :too_long
+  expect back_and_forth(pause(0s), Int.max_value()).duration == 0s
 }
