@@ -165,6 +165,13 @@ pub fn stagger(gap: Duration, steps: [Timeline]) -> Timeline fails Problem {
 // Plays a step backward, pauses included. Each change's values are swapped, and its easing is
 // mirrored.
 pub fn reverse(step: Timeline) -> Timeline fails Problem {
+  claim succeeds == tracks.have_start_values(step.changes)
+  claim succeeds or fails :no_start_value(_)
+  claim if succeeds {
+    result.duration == step.duration
+      and reversal.are_mirrored(result.changes, step.changes, step.duration)
+  }
+
   Timeline { changes: reversal.mirror_all(step.changes, step.duration), duration: step.duration }
 }
 
@@ -292,6 +299,11 @@ pub proof fn no_step_plays_beside_itself(step: Timeline) {
   require not step.changes.is_empty()
 
   claim if parallel([step, step]) returns both { not both.is_sound() }
+}
+
+// Reversing neither hides a flaw nor makes one.
+pub proof fn a_reverse_is_as_sound_as_its_step(step: Timeline) {
+  claim if reverse(step) returns backward { backward.is_sound() == step.is_sound() }
 }
 
 // Whether keyframes can play this timeline.

@@ -2,7 +2,7 @@
 import ./change { Change }
 import ./easing { mirror }
 import ./problem { Problem }
-import ./track { start_of }
+import ./track { have_same_target, have_start_values, start_of }
 
 // The changes to each property of each element, in the order that they start.
 type Histories = Map<(Text, Text), List<Change>>
@@ -11,6 +11,10 @@ type Histories = Map<(Text, Text), List<Change>>
 // by, so reversing twice gives the same style sheet.
 pub fn mirror_all(changes: [Change], total: Duration) -> List<Change> fails Problem {
   proved require every change in changes { change.end <= total }
+
+  claim succeeds == have_start_values(changes)
+  claim succeeds or fails :no_start_value(_)
+  claim if succeeds { are_mirrored(result, changes, total) }
 
   histories = histories_of(changes)
   changes.map(change => Change {
@@ -24,16 +28,70 @@ pub fn mirror_all(changes: [Change], total: Duration) -> List<Change> fails Prob
 }
 
 fn histories_of(changes: [Change]) -> Histories {
+  claim are_histories(result, changes)
+
   var histories = changes.group_by(change => (change.element, change.property))
   for _, edit history in histories { history.sort_by_int(change => change.start.micros()) }
   histories
 }
 
 fn start_value(change: Change, histories: Histories) -> Text fails Problem {
+  proved require histories.has((change.element, change.property))
+
   if change.from is some(value) { return value }
 
   history = histories[(change.element, change.property)]
   earlier = history.partition_point(other => other.start < change.start)
   if earlier == 0 { fail :no_start_value(start_of(change)) }
   history[earlier - 1].to
+}
+
+// The claims above are written in these terms.
+
+pub spec fn are_mirrored(mirrored: [Change], changes: [Change], total: Duration) -> Bool {
+  mirrored.size == changes.size and every i, original in changes {
+    have_same_target(mirrored[i], original)
+      and mirrored[i].start.micros() == total.micros() - original.end.micros()
+      and mirrored[i].end.micros() == total.micros() - original.start.micros()
+      and mirrored[i].from == original.to
+      and starts_from(mirrored[i].to, original, changes)
+      and identical(mirrored[i].easing, mirror(original.easing))
+  }
+}
+
+// Whether a value is the one that a change gives, or else the one that its property's previous
+// change in time ends with.
+spec fn starts_from(value: Text, change: Change, changes: [Change]) -> Bool {
+  if change.from is some(given) { return value == given }
+
+  any previous in changes {
+    precedes(previous, change)
+      and previous.to == value
+      and every other in changes { not precedes(other, change) or other.start <= previous.start }
+  }
+}
+
+spec fn precedes(earlier: Change, later: Change) -> Bool {
+  have_same_target(earlier, later) and earlier.start < later.start
+}
+
+spec fn are_histories(histories: Histories, changes: [Change]) -> Bool {
+  (every change in changes { histories.has((change.element, change.property)) })
+    and every key, history in histories { is_history(history, key.0, key.1, changes) }
+}
+
+spec fn is_history(history: [Change], element: Text, property: Text, changes: [Change]) -> Bool {
+  (every j in 0..history.size {
+    every i in 0..j { history[i].start <= history[j].start }
+  })
+    and (every kept in history {
+      kept.element == element
+        and kept.property == property
+        and any change in changes { identical(kept, change) }
+    })
+    and every change in changes {
+      change.element != element
+        or change.property != property
+        or any kept in history { identical(kept, change) }
+    }
 }

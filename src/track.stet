@@ -269,7 +269,7 @@ spec fn can_follow(first: Change, next: Change) -> Bool {
   first.end != next.start or next.from is none or next.from == first.to
 }
 
-spec fn have_same_target(a: Change, b: Change) -> Bool {
+pub spec fn have_same_target(a: Change, b: Change) -> Bool {
   a.element == b.element and a.property == b.property
 }
 
@@ -279,7 +279,7 @@ pub spec fn are_playable(changes: [Change]) -> Bool {
   never_collide(changes) and have_start_values(changes) and agree_where_they_touch(changes)
 }
 
-spec fn changes_to(element: Text, property: Text, changes: [Change]) -> [Change] {
+pub spec fn changes_to(element: Text, property: Text, changes: [Change]) -> [Change] {
   changes.filter(change => change.element == element and change.property == property)
 }
 
