@@ -178,11 +178,35 @@ pub fn reverse(step: Timeline) -> Timeline fails Problem {
 // Plays a step a number of times, each one gap after the one before it ends. If a property would
 // have to jump just as a play ends, its last change in that play ends 0.1ms early.
 pub fn repeat(step: Timeline, count: Int, gap: Duration = 0s) -> Timeline fails Problem {
+  spec period = step.duration.micros() + gap.micros()
+  spec size = step.changes.size
+
+  claim succeeds == plays_fit(step, count, gap)
+  claim if succeeds {
+    result.duration.micros() == micros_in_plays(step, count, gap)
+      and result.changes.size == size * count
+      and result.plays(step, size * (count - 1), period * (count - 1))
+  }
+
+  claim if succeeds and tracks.never_collide(step.changes) {
+    every play in 0..count - 1 { result.replays(step, size * play, period * play, gap) }
+  }
+
   var whole = pause(duration_of_plays(step, count, gap))
   if step.changes.is_empty() { return whole }
 
   cut = Timeline { ..step, changes: restart.make_room(step.changes, step.duration) }
   for play in 0..count {
+    invariant whole.duration.micros() == micros_in_plays(step, count, gap)
+    invariant whole.changes.size == size * play
+    invariant every done in 0..play {
+      whole.plays(
+        if gap == 0s and done < count - 1 { cut } else { step },
+        size * done,
+        period * done,
+      )
+    }
+
     is_followed_at_once = gap == 0s and play < count - 1
     whole.add(if is_followed_at_once { cut } else { step }, offset: (step.duration + gap) * play)
   }
@@ -193,12 +217,40 @@ pub fn repeat(step: Timeline, count: Int, gap: Duration = 0s) -> Timeline fails 
 // Plays a step forward, then reversed, and so on, so a count of 2 is there and back. Each play
 // starts one gap after the one before it ends.
 pub fn back_and_forth(step: Timeline, count: Int, gap: Duration = 0s) -> Timeline fails Problem {
+  spec period = step.duration.micros() + gap.micros()
+  spec size = step.changes.size
+
+  claim succeeds
+    == (plays_fit(step, count, gap) and (count == 1 or tracks.have_start_values(step.changes)))
+  claim if succeeds {
+    result.duration.micros() == micros_in_plays(step, count, gap)
+      and result.changes.size == size * count
+  }
+
+  claim if succeeds {
+    every play in 0..count {
+      play % 2 == 1 or result.plays(step, size * play, period * play)
+    }
+  }
+
+  claim if succeeds and reverse(step) returns reversed {
+    every play in 0..count {
+      play % 2 == 0 or result.plays(reversed, size * play, period * play)
+    }
+  }
+
   var whole = pause(duration_of_plays(step, count, gap))
   if step.changes.is_empty() { return whole }
   if count == 1 { return step }
 
   backward = reverse(step)
   for play in 0..count {
+    invariant whole.duration.micros() == micros_in_plays(step, count, gap)
+    invariant whole.changes.size == size * play
+    invariant every done in 0..play {
+      whole.plays(if done % 2 == 0 { step } else { backward }, size * done, period * done)
+    }
+
     whole.add(if play % 2 == 0 { step } else { backward }, offset: (step.duration + gap) * play)
   }
 
@@ -207,6 +259,9 @@ pub fn back_and_forth(step: Timeline, count: Int, gap: Duration = 0s) -> Timelin
 
 // Returns how long a step's plays last, or refuses them before any of them is built.
 fn duration_of_plays(step: Timeline, count: Int, gap: Duration) -> Duration fails Problem {
+  claim succeeds == plays_fit(step, count, gap)
+  claim if succeeds { result.micros() == micros_in_plays(step, count, gap) }
+
   if count < 1 { fail :count_not_positive(count) }
   if gap < 0s { fail :negative_wait(gap) }
 
@@ -320,6 +375,26 @@ spec fn Timeline.is_sound(self) -> Bool {
 spec fn Timeline.plays(self, step: Timeline, index: Int, micros: Int) -> Bool {
   0 <= index <= @changes.size - step.changes.size
     and every i, original in step.changes { @changes[index + i].is_delayed(original, micros) }
+}
+
+// The same, for a play of a repeat that another play follows, where a restart can end a change
+// early.
+spec fn Timeline.replays(self, step: Timeline, index: Int, micros: Int, gap: Duration) -> Bool {
+  0 <= index <= @changes.size - step.changes.size and every i, original in step.changes {
+    cut = if gap == 0s { restart.micros_cut(original, step.changes, step.duration) } else { 0 }
+    @changes[index + i].is_delayed_and_cut(original, micros, cut)
+  }
+}
+
+spec fn plays_fit(step: Timeline, count: Int, gap: Duration) -> Bool {
+  count >= 1
+    and gap >= 0s
+    and micros_in_plays(step, count, gap) <= longest_total.micros()
+    and step.changes.size * count <= 1_000_000
+}
+
+spec fn micros_in_plays(step: Timeline, count: Int, gap: Duration) -> Int {
+  step.duration.micros() * count + gap.micros() * (count - 1)
 }
 
 spec fn changes_in(steps: [Timeline]) -> Int { steps.sum(step => step.changes.size) }

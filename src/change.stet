@@ -18,6 +18,13 @@ pub spec fn Change.is_delayed(self, original: Change, micros: Int) -> Bool {
     and identical(self, Change { ..original, start: @start, end: @end })
 }
 
+// The same, but it ends some microseconds early.
+pub spec fn Change.is_delayed_and_cut(self, original: Change, micros: Int, cut: Int) -> Bool {
+  @start.micros() == original.start.micros() + micros
+    and @end.micros() == original.end.micros() + micros - cut
+    and identical(self, Change { ..original, start: @start, end: @end })
+}
+
 pub spec fn Change.is_contained(self) -> Bool {
   stays_in_place(@element)
     and is_one_word(@property)
