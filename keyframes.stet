@@ -361,6 +361,19 @@ pub proof fn a_reverse_is_as_sound_as_its_step(step: Timeline) {
   claim if reverse(step) returns backward { backward.is_sound() == step.is_sound() }
 }
 
+// A change that ends early can't hide a conflict, since the final play is whole.
+pub proof fn a_repeat_hides_no_conflict(step: Timeline, count: Int, gap: Duration) {
+  require step.has_conflict()
+
+  claim if repeat(step, count, gap) returns whole { not whole.is_sound() }
+}
+
+pub proof fn back_and_forth_hides_no_flaw(step: Timeline, count: Int, gap: Duration) {
+  claim if back_and_forth(step, count, gap) returns whole {
+    step.is_sound() or not whole.is_sound()
+  }
+}
+
 // Whether keyframes can play this timeline.
 spec fn Timeline.is_sound(self) -> Bool {
   tracks.are_playable(@changes) and every a in @changes {
@@ -368,6 +381,17 @@ spec fn Timeline.is_sound(self) -> Bool {
       a.element != b.element or not shorthands.clash(a.property, b.property)
     }
   }
+}
+
+// Whether this timeline has an overlap, two values at once or a clash.
+spec fn Timeline.has_conflict(self) -> Bool {
+  not tracks.never_collide(@changes)
+    or not tracks.agree_where_they_touch(@changes)
+    or any a in @changes {
+      any b in @changes {
+        a.element == b.element and shorthands.clash(a.property, b.property)
+      }
+    }
 }
 
 // Whether this timeline's changes, from an index on, are a step's, later by some microseconds. Each
