@@ -128,5 +128,6 @@ proof fn near_fractions_keep_their_order(
 
   claim a * d < c * b
 
+  // The midpoint after the earlier time is no later than the one before the later time.
   prove (2 * earlier + 1) * b * d <= (2 * later - 1) * b * d
 }
