@@ -36,10 +36,6 @@ None.
 - A shorthand for every side also clashes with the logical sides, as `margin` does with `margin-inline-start`.
 - A property clashes with its older name, as `gap` does with `grid-gap`.
 - Two properties with the same vendor's prefix clash as they would without it.
-- A reversed step lasts as long as the step, pauses included. Each change keeps its length, swaps its values, and starts as long after the start as it ended before the end. Values hold between changes as always, so a jump after a pause still comes after the pause.
-- Reversing keeps linear and ease-in-out, and swaps ease-in with ease-out, steps with early steps, and ease with the curve (0.75, 0, 0.75, 0.9). Any other curve (x1, y1, x2, y2) becomes (1−x2, 1−y2, 1−x1, 1−y1), rounded to nine decimals.
-- To be reversed, a change with no start value takes it from the property's previous change in time within the step. If there's none, reversing is refused as having no start value.
-- Each play of a repeat starts one gap after the one before ends. No gap follows the last, and one play is the step itself. A change with no start value continues from the play before.
-- A property restarts if its last change in one play of a repeat ends just as its first in the next starts, from a different value. The earlier change then ends 0.1 ms early and holds until the jump. If it lasts 0.1 ms or less, the jump is refused. Nothing else is shortened or moved.
-- Back and forth plays forward first and then alternates, and shortens nothing. With two plays or more, it's refused whenever reversing the step is.
-- Repeat and back and forth are refused at once for the first that applies of a count below 1, a negative gap, a result that's too long, and a result with more than 1,000,000 changes. A step with no changes returns at once, whatever the count.
+- The limits of a repeat or a back and forth apply to a single play too, and come before a refusal to reverse. No other call limits the number of changes.
+- When a step is reversed, a property's previous change is one that starts earlier. So a change with no start value that only has another starting with it is refused as having no start value, and not as an overlap.
+- Only the exact curve (0.75, 0, 0.75, 0.9) is mirrored as ease. So ease written as the curve (0.25, 0.1, 0.25, 1) is printed as `ease` after it's reversed twice.

@@ -45,13 +45,60 @@ For a page to open in a browser, run `stet run demo/main.stet > demo.html`.
 | `sequence(steps)` | Starts each step when the one before it ends. |
 | `parallel(steps)` | Starts all the steps at once. |
 | `stagger(gap, steps)` | Starts each step one gap after the one before it starts. |
+| `reverse(step)` | Plays a step backward. |
+| `repeat(step, count, gap = 0s)` | Plays a step `count` times, each one gap after the one before it ends. |
+| `back_and_forth(step, count, gap = 0s)` | The same, but every second play is reversed, so a count of 2 is there and back. |
 | `timeline.add(step, offset)` | Adds a step at any time, such as `timeline.duration - 200ms`. |
 | `timeline.css(name, repeat = :times(1))` | Returns the style sheet. `repeat` can also be `:forever`. |
 | `timeline.tracks()` | Returns each property's stops as data. |
 
-The first five return a `Timeline`, which can be a step in another. An easing is `:linear`, `:ease`,
+The first eight return a `Timeline`, which can be a step in another. An easing is `:linear`, `:ease`,
 `:ease_in`, `:ease_out`, `:ease_in_out`, `:cubic_bezier(x1, y1, x2, y2)`, `:steps(n)` or
 `:early_steps(n)`. A change with `:early_steps(1)` sets its value at once.
+
+## Reversing and repeating
+
+```stet
+import design/keyframes { back_and_forth, change, repeat, reverse, sequence }
+
+fn main() {
+  enter = change("#logo", "opacity", from: "0", to: "1", 400ms, :ease_out)
+  spin = change("#logo", "rotate", from: "0deg", to: "360deg", 1s, :linear)
+  grow = change("#logo", "scale", from: "1", to: "1.2", 200ms)
+
+  show = sequence([
+    enter,
+    repeat(spin, 2),                      // Spin twice.
+    back_and_forth(grow, 6, gap: 100ms),  // Pulse three times.
+    reverse(enter),                       // Leave the way you came in.
+  ])
+
+  Console.print(show.css("logo"))
+}
+```
+
+**`reverse`** lasts as long as its step, pauses included. Each change keeps its length, swaps its
+values, and starts as long after the start as it ended before the end.
+- `:ease_in` swaps with `:ease_out`, `:steps` with `:early_steps`, and `:ease` with the curve
+  (0.75, 0, 0.75, 0.9). Any other curve becomes (1−x2, 1−y2, 1−x1, 1−y1), rounded to nine decimals.
+  `:linear` and `:ease_in_out` stay.
+- A change with `from: none` takes that value from the property's previous change in time, which has
+  to be within the step.
+- Values hold between changes as always, so a jump after a pause still comes after the pause.
+
+**`repeat`** puts no gap after the last play, so one play is the step itself. A change with
+`from: none` continues from the play before.
+- A property *restarts* if its last change in one play ends just as its first in the next starts,
+  from a different value, as `spin` does. The earlier change then **ends 0.1 ms early**, and its
+  value holds until the jump. Nothing else is shortened or moved, and the final play is whole.
+- If that change lasts 0.1 ms or less, the jump is refused, as any other is.
+
+**`back_and_forth`** starts forward, and shortens nothing. With two plays or more, it's refused
+whenever `reverse` is.
+
+The result of `repeat` or `back_and_forth` can have **at most 1,000,000 changes**. They're refused at
+once for the first that applies of a count below 1, a negative gap, a result that's too long, and too
+many changes. A step with no changes returns at once, whatever the count.
 
 ## What's refused
 
@@ -61,11 +108,12 @@ A call fails with a `Problem`, which prints as a message such as
 | Problem | When |
 |-|-|
 | `:overlap` | Two changes to the same property of an element overlap. They may touch. |
-| `:two_values_at_once` | A change starts just as another ends, but from a different value. Write `from: none`, or put `pause(1ms)` between them if you want the jump. |
-| `:no_start_value` | A property's first change has `from: none`. |
+| `:two_values_at_once` | A change starts just as another ends, but from a different value. Write `from: none`, or put `pause(1ms)` between them if you want the jump. A restart in a `repeat` needs neither. |
+| `:no_start_value` | A property's first change has `from: none`, in the whole timeline or in a step that's reversed. |
 | `:shorthand_clash` | An element has changes to two properties that set the same thing, such as `margin` and `margin-top`, `gap` and `grid-gap`, or `all` and `opacity`. |
 | `:bad_name`, `:bad_selector`, `:bad_property`, `:bad_value` | Some text would break the style sheet, or isn't allowed in a keyframe. |
 | `:duration_not_positive`, `:negative_wait`, `:too_long` | A time is out of range. |
+| `:count_not_positive`, `:too_many_changes` | `repeat` or `back_and_forth` has a count below 1, or would have more than 1,000,000 changes. |
 
 ## What it can't check
 
@@ -83,13 +131,29 @@ A call fails with a `Problem`, which prints as a message such as
 ## What's proved
 
 No index, sum or range check inside the package can fail. That leaves one `panic` in
-src/percent.stet, the checks on arguments in the last section, and running out of memory. The rest
-of these hold for every call that returns.
+src/percent.stet and two in src/easing.stet, the checks on arguments in the last section, and running
+out of memory. The rest of these hold for every call that returns.
 
 **Composing**
 - A sequence, a parallel group, a stagger or an `add` has each of its steps' changes once, at the
   right time, and no others. It lasts until all its steps have ended.
 - They're refused only for a negative wait or a timeline that's too long. `parallel` never is.
+
+**Reversing and repeating**
+- A reversed step lasts as long as the step. It has each of its changes once, at the mirrored time and
+  with its values swapped, and no others. A missing start value is the one that the property's previous
+  change ends with. Mirroring its easing is only tested.
+- `reverse` is refused exactly when there's no such change. Otherwise its result has tracks exactly
+  when the step does.
+- Plays never drift. A repeat or a back and forth of a step with no overlap has each play's changes
+  once and no others, one step's length and one gap after the play before. It lasts until the last
+  play ends.
+- In such a repeat, just the changes that make room for a restart end early, by exactly 0.1 ms. The
+  final play is whole. A back and forth alternates between the whole step and its whole reverse.
+- They're refused exactly when the count, the gap, the length or the number of changes is out of
+  range, or a back and forth needs a reverse that's refused.
+- If a step has an overlap, a clash or two values at once, no repeat or back and forth of it has
+  tracks.
 
 **Tracks**
 - `tracks` is refused exactly when two changes overlap, a property has no value to start from or
@@ -125,6 +189,10 @@ No test uses a real browser.
 - **That the text plays as it should.** The proof stops at the format in src/printer.stet, and
   doesn't cover how an easing is spelled. The tests parse the CSS of generated timelines, play it,
   and compare it with a separate model. Those use every call, every kind of easing and `repeat`.
+- **Mirrored easings,** by examples and generated curves, and by working out what a step and its
+  reverse show at mirrored times.
+- **That a repeat or a back and forth has tracks when it should,** against the same model. A script
+  takes a million changes through each of the three calls.
 - **That hostile text leaves the rest of the sheet alone.** Generated names and values have to be
   refused, or else be found in their places by a separate CSS parser. That also covers the refusal
   of a list of selectors.
