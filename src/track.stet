@@ -279,7 +279,7 @@ pub spec fn are_playable(changes: [Change]) -> Bool {
   never_collide(changes) and have_start_values(changes) and agree_where_they_touch(changes)
 }
 
-pub spec fn changes_to(element: Text, property: Text, changes: [Change]) -> [Change] {
+spec fn changes_to(element: Text, property: Text, changes: [Change]) -> [Change] {
   changes.filter(change => change.element == element and change.property == property)
 }
 
