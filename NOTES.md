@@ -1,7 +1,7 @@
 # Notes
 
 ## Open questions about the spec
-None.
+- The decimals that are asked for can be too few to tell two stops apart, as 2 are for the 0.1 ms of a restart in an 11-second timeline. Rounding every stop to them would break rule 3, so just those stops get more. Would you rather that the whole sheet got more, or that the call was refused?
 
 ## Rules that must always hold
 1. Each change happens when I said: after the step before it in a sequence, with the others in a parallel group, and one gap later than the last in a stagger. Only a restart between two plays of a repeat ends a change early.
@@ -14,6 +14,8 @@ None.
 8. During each change, a reversed step shows what the original shows at the mirrored time, but for the rounding of curves and the instants of jumps.
 9. Plays never drift: each starts exactly one step's length and one gap after the one before it starts.
 10. A step that has an overlap, a clash or two values at once is still refused after it's reversed, repeated or played back and forth, at the latest when its tracks or style sheet are asked for.
+11. Asking for decimals changes nothing in a sheet's text but the percentages of its stops.
+12. Stops at the same time get the same percentage throughout a sheet.
 
 ## Other rules
 - An element is named by a CSS selector. Selectors that are spelled differently count as different elements, even `ul>li` and `ul > li`.
@@ -25,7 +27,10 @@ None.
 - Times are whole microseconds. A change takes at least one, and a timeline at most 10^18.
 - A pause at the end of a timeline counts toward its duration, and the last values stay once it has ended.
 - A timeline with no changes gives an empty style sheet.
-- Percentages are rounded to the fewest decimals that tell all the timeline's microseconds apart, and trailing zeros are dropped.
+- A percentage is its stop's exact share of the duration, rounded once. A half goes up, and trailing zeros are dropped.
+- By default, percentages are rounded to the fewest decimals that tell all the timeline's microseconds apart. Asking for that many or more gives the same sheet.
+- If fewer are asked for, a stop gets that many, unless a stop at another time, anywhere in the sheet, would round to the same number. Then it gets the fewest more at which none would. The first and last stops are always 0% and 100%.
+- A negative number of decimals is refused, even for a timeline with no changes. A bad name is reported before it, and a problem in the timeline after it.
 - A definition is one `@keyframes` rule for one property. They're numbered in the order that they're first needed, and each element has a rule of its own that lists them.
 - Spaces around a selector, a property or a value are dropped. A property's case is ignored, unless it's a custom one. Values are compared as text, so `0` isn't `0px`.
 - A selector or a value can't have a comment, a brace outside a string, `</style`, a `;`, `!` or `@` outside all brackets and strings, or an escape outside a string for anything but a digit or punctuation. A selector can't be a list.
