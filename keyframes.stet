@@ -330,9 +330,11 @@ pub fn Timeline.tracks(self) -> List<Track> fails Problem {
 }
 
 // Returns a style sheet that plays the timeline. Its @keyframes rules are called NAME-1, NAME-2 and
-// so on, so each timeline on a page needs a name of its own.
-pub fn Timeline.css(self, name: Str, repeat: Repeat = :times(1)) -> Text fails Problem {
-  claim succeeds == (syntax.is_identifier(name) and @is_sound())
+// so on, so each timeline on a page needs a name of its own. `decimals` shortens its percentages
+// to that many, except where a stop needs more to stay apart from another.
+pub fn Timeline.css(self, name: Str, repeat: Repeat = :times(1), decimals: Int? = none) -> Text
+    fails Problem {
+  claim succeeds == (syntax.is_identifier(name) and (decimals else 0) >= 0 and @is_sound())
   claim if succeeds { containment.is_one_word(name) }
   claim if succeeds and @changes.is_empty() { result == "" }
   claim if succeeds and not @changes.is_empty() {
@@ -344,9 +346,10 @@ pub fn Timeline.css(self, name: Str, repeat: Repeat = :times(1)) -> Text fails P
   }
 
   if not syntax.is_identifier(name) { fail :bad_name(name) }
+  if decimals is some(wanted) and wanted < 0 { fail :negative_decimals(wanted) }
   if @changes.is_empty() { return "" }
 
-  printer.print(Sheet.new(@tracks(), @duration), name, repeat)
+  printer.print(Sheet.new(@tracks(), @duration, decimals), name, repeat)
 }
 
 // Composing can't hide an overlap, even between changes that are equal in every way.

@@ -9,22 +9,65 @@ pub const longest_total: Duration = most_parts * 1us
 pub type Total = Duration where 0s < it <= longest_total
 
 // Divides a total into a power of ten of equal parts, so that a number of parts is exactly a
-// decimal percentage. No part is longer than a microsecond, which is the least that two times can
-// differ by.
-pub type Scale { pub readonly total: Total, parts: Int, decimals: Int }
-  claim @parts >= @total.micros()
+// decimal percentage.
+type Grid { total: Total, parts: Int, decimals: Int }
   claim @decimals >= 0 and @parts == 100 * 10.power(@decimals)
 
+// Returns the finest grid for a total, or one with fewer decimals if there's a limit.
+fn Grid.new(total: Total, most_decimals: Int?) -> Grid {
+  var grid = Grid { total, parts: 100, decimals: 0 }
+  while not grid.is_finest() and most_decimals != grid.decimals { grid = grid.finer() }
+  grid
+}
+
+// Whether no part is longer than a microsecond, which is the least that two times can differ by.
+fn Grid.is_finest(self) -> Bool { @parts >= @total.micros() }
+
+fn Grid.finer(self) -> Grid {
+  proved require not @is_finest()
+
+  Grid { total: @total, parts: @parts * 10, decimals: @decimals + 1 }
+}
+
+// Returns how many parts have passed at a time, to the nearest one.
+fn Grid.position(self, time: Duration) -> Int {
+  require 0s <= time <= @total
+
+  @parts.mul_div(time.micros(), @total.micros(), :half_up)
+    else panic("a share fits as its whole does")
+}
+
+// Whether a time has the same position as a different one.
+fn Grid.confuses(self, time: Duration, others: [Duration]) -> Bool {
+  proved require 0s <= time <= @total, every other in others { 0s <= other <= @total }
+
+  others.any(other => other != time and @position(other) == @position(time))
+}
+
+// Gives each time in a sheet its percentage.
+pub type Scale {
+  pub readonly total: Total,
+  coarsest: Grid,
+  times: List<Duration>,  // The times that have to be told apart, in order.
+}
+
+// Returns a scale that tells all of a total's microseconds apart.
 pub fn Scale.new(total: Total) -> Scale {
   claim result.total == total
 
-  var parts = 100, decimals = 0
-  while parts < total.micros() {
-    parts *= 10
-    decimals += 1
-  }
+  Scale { total, coarsest: Grid.new(total, most_decimals: none), times: [] }
+}
 
-  Scale { total, parts, decimals }
+// Returns a scale that only goes beyond some decimals where it has to, to tell these times apart.
+pub fn Scale.shortened(total: Total, decimals: Int, take times: List<Duration>) -> Scale {
+  require decimals >= 0
+  proved require every time in times { 0s <= time <= total }
+
+  claim result.total == total
+
+  times.sort_by_int(time => time.micros())
+  times.dedup()
+  Scale { total, coarsest: Grid.new(total, most_decimals: decimals), times }
 }
 
 // Returns the percentage at a time, such as "37.5%".
@@ -33,30 +76,20 @@ pub fn Scale.percentage(self, time: Duration) -> Text {
 
   claim marks(result, time, @total)
 
-  position = @position(time)
-  number = numeral.write(position, @decimals)
-  proof equal_fractions_are_as_near(
-    numerator(number),
-    100 * denominator(number),
-    position,
-    @parts,
-    time.micros(),
-    @total.micros(),
-  )
-  "{number}%"
+  grid = @grid_for(time)
+  "{numeral.write(grid.position(time), grid.decimals)}%"
 }
 
-// Returns how many parts have passed at a time, to the nearest one.
-fn Scale.position(self, time: Duration) -> Int {
+// Returns the coarsest grid on which a time has a position to itself.
+fn Scale.grid_for(self, time: Duration) -> Grid {
   require 0s <= time <= @total
 
-  claim 2 * (result * @total.micros() - time.micros() * @parts).abs() <= @total.micros()
-  claim 2 * (result * @total.micros() - time.micros() * @parts).abs() < @parts
-  claim if time == 0s { result == 0 }
-  claim if time == @total { result == @parts }
+  index = @times.partition_point(other => other < time)
+  nearest = @times[max(index - 1, 0)..min(index + 2, @times.size)]
 
-  @parts.mul_div(time.micros(), @total.micros(), :half_up)
-    else panic("a share fits as its whole does")
+  var grid = @coarsest
+  while not grid.is_finest() and grid.confuses(time, nearest) { grid = grid.finer() }
+  grid
 }
 
 // Whether a printed percentage of a total is nearer to a time than to any other microsecond, and

@@ -25,6 +25,7 @@ pub type Problem =
   | shorthand_clash(element: Text, first: Text, second: Text)
   | count_not_positive(Int)
   | too_many_changes
+  | negative_decimals(Int)
 
 pub Problem is Shown {
   fn text(self) -> Text {
@@ -44,6 +45,8 @@ pub Problem is Shown {
       :count_not_positive(count) => "a step has to play at least 1 time, and not {count}"
       :too_many_changes =>
         "a step's plays can't have more than {most_repeated_changes.with_commas()} changes in all"
+      :negative_decimals(decimals) =>
+        "a percentage has to have 0 decimals or more, and not {decimals}"
     }
   }
 }

@@ -12,7 +12,8 @@ pub data Sheet {
   milliseconds: Text,
 }
 
-pub fn Sheet.new(tracks: [Track], total: Total) -> Sheet {
+pub fn Sheet.new(tracks: [Track], total: Total, decimals: Int?) -> Sheet {
+  require (decimals else 0) >= 0
   proved require every track in tracks {
     every stop in track.stops { 0s <= stop.time <= total }
   }
@@ -20,7 +21,13 @@ pub fn Sheet.new(tracks: [Track], total: Total) -> Sheet {
   claim result.plays(tracks, total)
   claim if (every track in tracks { track.is_contained() }) { result.is_contained() }
 
-  (definitions, chosen) = share_definitions(tracks, Scale.new(total))
+  scale = if decimals is some(wanted) {
+    Scale.shortened(total, wanted, tracks.flat_map(track => track.stops.map(stop => stop.time)))
+  } else {
+    Scale.new(total)
+  }
+
+  (definitions, chosen) = share_definitions(tracks, scale)
   rules = list_by_element(tracks, chosen)
   Sheet { definitions, chosen, rules, milliseconds: numeral.write(total.micros(), 3) }
 }
