@@ -1,3 +1,5 @@
+import decimal
+
 expect Scale.new(2s).percentage(0s) == "0%"
 expect Scale.new(2s).percentage(750ms) == "37.5%"
 expect Scale.new(2s).percentage(2s) == "100%"
@@ -26,4 +28,23 @@ test "neighboring microseconds print apart in any total" (total: Total, pick: Du
   scale = Scale.new(total)
   time = pick.abs() % total
   expect read_percentage(scale.percentage(time)) < read_percentage(scale.percentage(time + 1us))
+}
+
+test "shortened percentages keep their order, however their lengths differ" (
+  total: Total,
+  start: Duration,
+  gaps: List<(u8, u8)>,
+  decimals: decimal.Places,
+) {
+  // The gaps are of every size, so that neighbors need different numbers of decimals.
+  var time = start.abs() % total
+  var times: List<Duration> = [total, time, 0s]
+  for (digits, exponent) in gaps {
+    time = (time + Int(digits) * 10.pow(exponent % 16) * 1us) % total
+    times.push(time)
+  }
+
+  scale = Scale.shortened(total, decimals, times)
+  printed = Set.of(times).keys().sorted().map(at => read_percentage(scale.percentage(at)))
+  for i in 1..printed.size { expect printed[i - 1] < printed[i] }
 }
