@@ -339,7 +339,7 @@ pub fn Timeline.css(self, name: Str, repeat: Repeat = :times(1), decimals: Int? 
   claim if succeeds and @changes.is_empty() { result == "" }
   claim if succeeds and not @changes.is_empty() {
     any written: Sheet {
-      written.plays(@tracks(), @duration)
+      written.plays(@tracks(), @duration, decimals)
         and written.is_contained()
         and result == printer.sheet_text(written, name, repeat)
     }

@@ -1,5 +1,5 @@
 // Turns a track into what its @keyframes rule says.
-import ./percent { Scale, Total, marks }
+import ./percent { Scale, marks }
 import ./track { Stop, Track }
 
 pub data Keyframe { percentage: Text, value: Text, timing_function: Text? }
@@ -9,9 +9,9 @@ pub data Keyframe { percentage: Text, value: Text, timing_function: Text? }
 pub data Definition { property: Text, keyframes: List<Keyframe> }
 
 pub fn Definition.new(property: Str, stops: [Stop], scale: Scale) -> Definition {
-  proved require every stop in stops { 0s <= stop.time <= scale.total }
+  proved require every stop in stops { scale.covers(stop.time) }
 
-  claim result.property == property and show(result.keyframes, stops, scale.total)
+  claim result.property == property and show(result.keyframes, stops, scale)
 
   var keyframes = List<Keyframe>()
   keyframes.reserve(stops.size)
@@ -38,21 +38,21 @@ fn timing_function(stop: Stop, next: Stop) -> Text? {
   if stop.value == next.value { none } else { "step-end" }
 }
 
-pub spec fn Definition.shows(self, track: Track, total: Duration) -> Bool {
+pub spec fn Definition.shows(self, track: Track, scale: Scale) -> Bool {
   opaque
 
-  @property == track.property and show(@keyframes, track.stops, total)
+  @property == track.property and show(@keyframes, track.stops, scale)
 }
 
-spec fn show(keyframes: [Keyframe], stops: [Stop], total: Duration) -> Bool {
+spec fn show(keyframes: [Keyframe], stops: [Stop], scale: Scale) -> Bool {
   keyframes.size == stops.size
-    and every i, keyframe in keyframes { keyframe.shows(stops, i, total) }
+    and every i, keyframe in keyframes { keyframe.shows(stops, i, scale) }
 }
 
 // Whether a keyframe has a stop's time and value, and then either has its easing or holds still.
-spec fn Keyframe.shows(self, stops: [Stop], index: Int, total: Duration) -> Bool {
+spec fn Keyframe.shows(self, stops: [Stop], index: Int, scale: Scale) -> Bool {
   stop = stops.get(index) else return false
-  if not marks(@percentage, stop.time, total) or @value != stop.value { return false }
+  if not marks(@percentage, stop.time, scale) or @value != stop.value { return false }
 
   next = stops.get(index + 1) else return @timing_function is none
   if stop.easing is some(easing) {
@@ -67,8 +67,8 @@ spec fn Keyframe.shows(self, stops: [Stop], index: Int, total: Duration) -> Bool
 }
 
 // Tracks that differ in their property, a time, a value or a printed easing can't share a rule.
-pub proof fn only_equal_tracks_share(definition: Definition, a: Track, b: Track, total: Total) {
-  require definition.shows(a, total), definition.shows(b, total)
+pub proof fn only_equal_tracks_share(definition: Definition, a: Track, b: Track, scale: Scale) {
+  require definition.shows(a, scale), definition.shows(b, scale)
 
   claim a.property == b.property and a.stops.size == b.stops.size
   claim every i, stop in a.stops {
@@ -81,5 +81,14 @@ pub proof fn only_equal_tracks_share(definition: Definition, a: Track, b: Track,
       (none, none) => true
       else => false
     }
+  }
+
+  prove every i, keyframe in definition.keyframes { a.stops[i].time == b.stops[i].time } by {
+    percent.no_percentage_marks_two_times(
+      keyframe.percentage,
+      a.stops[i].time,
+      b.stops[i].time,
+      scale,
+    )
   }
 }

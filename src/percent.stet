@@ -11,10 +11,14 @@ pub type Total = Duration where 0s < it <= longest_total
 // Divides a total into a power of ten of equal parts, so that a number of parts is exactly a
 // decimal percentage.
 type Grid { total: Total, parts: Int, decimals: Int }
-  claim @decimals >= 0 and @parts == 100 * 10.power(@decimals)
+  claim 0 <= @decimals <= 16 and @parts == 100 * 10.power(@decimals)
 
 // Returns the finest grid for a total, or one with fewer decimals if there's a limit.
 fn Grid.new(total: Total, most_decimals: Int?) -> Grid {
+  proved require (most_decimals else 0) >= 0
+
+  claim result.total == total and result.is_finest_within(most_decimals)
+
   var grid = Grid { total, parts: 100, decimals: 0 }
   while not grid.is_finest() and most_decimals != grid.decimals { grid = grid.finer() }
   grid
@@ -33,6 +37,8 @@ fn Grid.finer(self) -> Grid {
 fn Grid.position(self, time: Duration) -> Int {
   require 0s <= time <= @total
 
+  claim result == rounded(time.micros(), @total.micros(), @decimals)
+
   @parts.mul_div(time.micros(), @total.micros(), :half_up)
     else panic("a share fits as its whole does")
 }
@@ -47,15 +53,21 @@ fn Grid.confuses(self, time: Duration, others: [Duration]) -> Bool {
 // Gives each time in a sheet its percentage.
 pub type Scale {
   pub readonly total: Total,
-  coarsest: Grid,
+  wanted: Int?,           // The decimals that were asked for.
   times: List<Duration>,  // The times that have to be told apart, in order.
+  coarsest: Grid,
 }
+  claim @coarsest.total == @total and @coarsest.is_finest_within(@wanted)
+  claim every time in @times { 0s <= time <= @total }
+  claim every j, later in @times {
+    every earlier in @times[..j] { earlier < later }
+  }
 
 // Returns a scale that tells all of a total's microseconds apart.
 pub fn Scale.new(total: Total) -> Scale {
-  claim result.total == total
+  claim result.is_for(total, none, [])
 
-  Scale { total, coarsest: Grid.new(total, most_decimals: none), times: [] }
+  Scale { total, wanted: none, times: [], coarsest: Grid.new(total, most_decimals: none) }
 }
 
 // Returns a scale that only goes beyond some decimals where it has to, to tell these times apart.
@@ -63,18 +75,18 @@ pub fn Scale.shortened(total: Total, decimals: Int, take times: List<Duration>) 
   require decimals >= 0
   proved require every time in times { 0s <= time <= total }
 
-  claim result.total == total
+  claim result.is_for(total, decimals, old times)
 
   times.sort_by_int(time => time.micros())
   times.dedup()
-  Scale { total, coarsest: Grid.new(total, most_decimals: decimals), times }
+  Scale { total, wanted: decimals, times, coarsest: Grid.new(total, most_decimals: decimals) }
 }
 
 // Returns the percentage at a time, such as "37.5%".
 pub fn Scale.percentage(self, time: Duration) -> Text {
   require 0s <= time <= @total
 
-  claim marks(result, time, @total)
+  claim if @covers(time) { marks(result, time, self) }
 
   grid = @grid_for(time)
   "{numeral.write(grid.position(time), grid.decimals)}%"
@@ -84,23 +96,90 @@ pub fn Scale.percentage(self, time: Duration) -> Text {
 fn Scale.grid_for(self, time: Duration) -> Grid {
   require 0s <= time <= @total
 
+  claim result.total == @total
+  claim if @covers(time) { @needs(result.decimals, time) }
+
   index = @times.partition_point(other => other < time)
   nearest = @times[max(index - 1, 0)..min(index + 2, @times.size)]
 
   var grid = @coarsest
-  while not grid.is_finest() and grid.confuses(time, nearest) { grid = grid.finer() }
+  while not grid.is_finest() and grid.confuses(time, nearest) {
+    invariant grid.total == @total and grid.decimals >= @coarsest.decimals
+    invariant every fewer in 0..grid.decimals { not @are_enough(fewer, time) }
+
+    grid = grid.finer()
+  }
+
+  // If a time's neighbors round away from it, so does every time beyond them.
+  proof rounding_keeps_order(@total.micros(), grid.decimals)
   grid
 }
 
-// Whether a printed percentage of a total is nearer to a time than to any other microsecond, and
-// is exact at both ends.
-pub spec fn marks(text: [u8], time: Duration, total: Duration) -> Bool {
+// The claims above are written in these terms.
+
+// A time's exact percentage of a total, in units of the last of some decimals. A half goes up.
+spec fn rounded(time: Int, total: Int, decimals: Int) -> Int {
+  require total > 0
+
+  (2 * time * 100 * 10.power(decimals) + total).floor_div(2 * total)
+}
+
+spec fn tell_microseconds_apart(decimals: Int, total: Duration) -> Bool {
+  100 * 10.power(decimals) >= total.micros()
+}
+
+spec fn Grid.is_finest_within(self, most_decimals: Int?) -> Bool {
+  (tell_microseconds_apart(@decimals, @total) or most_decimals == @decimals)
+    and (if most_decimals is some(most) { @decimals <= most } else { true })
+    and every fewer in 0..@decimals { not tell_microseconds_apart(fewer, @total) }
+}
+
+// Whether this is the scale for a sheet with stops at just these times.
+pub spec fn Scale.is_for(self, total: Duration, wanted: Int?, times: [Duration]) -> Bool {
+  @total == total
+    and @wanted == wanted
+    and (wanted is none
+      or ((every time in times { @times.has(time) }) and every time in @times { times.has(time) }))
+}
+
+// Whether a time is one of those that this scale tells apart.
+pub spec fn Scale.covers(self, time: Duration) -> Bool {
+  0s <= time <= @total and (@wanted is none or @times.has(time))
+}
+
+// Whether some decimals tell every microsecond apart, or else are at least those that were asked
+// for, and tell a time from all the others.
+spec fn Scale.are_enough(self, decimals: Int, time: Duration) -> Bool {
+  total = @total.micros()
+  tell_microseconds_apart(decimals, @total)
+    or (@wanted is some(wanted) and decimals >= wanted and every other in @times {
+      other == time
+        or rounded(other.micros(), total, decimals) != rounded(time.micros(), total, decimals)
+    })
+}
+
+spec fn Scale.needs(self, decimals: Int, time: Duration) -> Bool {
+  decimals >= 0
+    and @are_enough(decimals, time)
+    and every fewer in 0..decimals { not @are_enough(fewer, time) }
+}
+
+// Whether a printed percentage is a time's, rounded to the fewest decimals that are enough for it.
+pub spec fn marks(text: [u8], time: Duration, scale: Scale) -> Bool {
   opaque
 
+  scale.covers(time) and any decimals: Int {
+    scale.needs(decimals, time)
+      and reads_as(text, rounded(time.micros(), scale.total.micros(), decimals), decimals)
+  }
+}
+
+// Whether text is a percentage whose value is units / 10^decimals.
+spec fn reads_as(text: [u8], units: Int, decimals: Int) -> Bool {
   number = number_in(text)
   text.last() == '%'
     and is_numeral(number)
-    and is_near(numerator(number), 100 * denominator(number), time.micros(), total.micros())
+    and numerator(number) * 10.power(decimals) == units * denominator(number)
 }
 
 spec fn is_near(part: Int, whole: Int, time: Int, total: Int) -> Bool {
@@ -124,22 +203,87 @@ pub proof fn later_times_get_larger_percentages(
   earlier: Duration,
   second: [u8],
   later: Duration,
-  total: Total,
+  scale: Scale,
 ) {
-  require marks(first, earlier, total), marks(second, later, total), earlier < later
+  require marks(first, earlier, scale), marks(second, later, scale), earlier < later
 
   claim is_less(first, second) and first != second
 
   (a, b) = (number_in(first), number_in(second))
-  near_fractions_keep_their_order(
-    numerator(a),
-    100 * denominator(a),
-    earlier.micros(),
-    numerator(b),
-    100 * denominator(b),
-    later.micros(),
-    total.micros(),
-  )
+  total = scale.total.micros()
+  prove every i: Int {
+    every j: Int {
+      if scale.needs(i, earlier)
+          and reads_as(first, rounded(earlier.micros(), total, i), i)
+          and scale.needs(j, later)
+          and reads_as(second, rounded(later.micros(), total, j), j) {
+        is_less(first, second)
+      }
+    }
+  } by {
+    prove rounded(earlier.micros(), total, i) < rounded(later.micros(), total, i)
+    prove rounded(earlier.micros(), total, j) < rounded(later.micros(), total, j)
+    mixed_decimals_keep_order(earlier.micros(), i, later.micros(), j, total)
+    text_keeps_order(
+      first,
+      rounded(earlier.micros(), total, i),
+      i,
+      second,
+      rounded(later.micros(), total, j),
+      j,
+    )
+  }
+}
+
+pub proof fn no_percentage_marks_two_times(text: [u8], a: Duration, b: Duration, scale: Scale) {
+  require marks(text, a, scale), marks(text, b, scale)
+
+  claim a == b
+
+  if a != b {
+    later_times_get_larger_percentages(text, min(a, b), text, max(a, b), scale)
+  }
+}
+
+// So what starts together still does, in any two tracks.
+pub proof fn no_time_has_two_percentages(first: [u8], second: [u8], time: Duration, scale: Scale) {
+  require marks(first, time, scale), marks(second, time, scale)
+
+  claim not is_less(first, second) and not is_less(second, first)
+}
+
+pub proof fn both_ends_are_exact(text: [u8], time: Duration, scale: Scale) {
+  require marks(text, time, scale)
+
+  claim if time == 0s { reads_as(text, 0, decimals: 0) }
+  claim if time == scale.total { reads_as(text, 100, decimals: 0) }
+}
+
+// Unless it's shortened, a percentage is nearer to its time than to any other microsecond.
+pub proof fn a_full_percentage_keeps_its_microsecond(text: [u8], time: Duration, scale: Scale) {
+  require marks(text, time, scale)
+  require if scale.wanted is some(wanted) { tell_microseconds_apart(wanted, scale.total) }
+
+  spec number = number_in(text)
+
+  claim is_near(numerator(number), 100 * denominator(number), time.micros(), scale.total.micros())
+
+  total = scale.total.micros()
+  prove every decimals: Int {
+    if tell_microseconds_apart(decimals, scale.total)
+        and reads_as(text, rounded(time.micros(), total, decimals), decimals) {
+      is_near(numerator(number), 100 * denominator(number), time.micros(), total)
+    }
+  } by {
+    equal_fractions_are_as_near(
+      numerator(number),
+      100 * denominator(number),
+      rounded(time.micros(), total, decimals),
+      100 * 10.power(decimals),
+      time.micros(),
+      total,
+    )
+  }
 }
 
 proof fn equal_fractions_are_as_near(a: Int, b: Int, c: Int, d: Int, time: Int, total: Int) {
@@ -148,19 +292,41 @@ proof fn equal_fractions_are_as_near(a: Int, b: Int, c: Int, d: Int, time: Int, 
   claim is_near(a, b, time, total)
 }
 
-proof fn near_fractions_keep_their_order(
-  a: Int,
-  b: Int,
-  earlier: Int,
-  c: Int,
-  d: Int,
-  later: Int,
-  total: Int,
-) {
-  require total > 0, earlier < later, is_near(a, b, earlier, total), is_near(c, d, later, total)
+proof fn rounding_keeps_order(total: Int, decimals: Int) {
+  require total > 0
 
-  claim a * d < c * b
+  claim every a: Int {
+    every b: Int {
+      a > b or rounded(a, total, decimals) <= rounded(b, total, decimals)
+    }
+  }
+}
 
-  // The midpoint after the earlier time is no later than the one before the later time.
-  prove (2 * earlier + 1) * b * d <= (2 * later - 1) * b * d
+// Two times keep their order when they're rounded to different decimals, if each of those would
+// tell them apart.
+proof fn mixed_decimals_keep_order(earlier: Int, i: Int, later: Int, j: Int, total: Int) {
+  require total > 0
+  require rounded(earlier, total, i) < rounded(later, total, i)
+  require rounded(earlier, total, j) < rounded(later, total, j)
+
+  claim rounded(earlier, total, i) * 10.power(j) < rounded(later, total, j) * 10.power(i)
+
+  (p, q) = (10.power(i), 10.power(j))
+  (low, high) = (rounded(earlier, total, i), rounded(later, total, j))
+
+  // Each time is within half a unit of its own rounding.
+  prove (2 * low - 1) * total * q <= 200 * earlier * p * q
+  prove 200 * later * p * q < (2 * high + 1) * total * p
+
+  // And it's at least half a unit from the other's.
+  prove (2 * low + 1) * total * q <= 200 * later * p * q
+  prove 200 * earlier * p * q < (2 * high - 1) * total * p
+  prove (2 * low + 1) * q < (2 * high + 1) * p
+  prove (2 * low - 1) * q < (2 * high - 1) * p
+}
+
+proof fn text_keeps_order(first: [u8], a: Int, i: Int, second: [u8], b: Int, j: Int) {
+  require reads_as(first, a, i), reads_as(second, b, j), a * 10.power(j) < b * 10.power(i)
+
+  claim is_less(first, second)
 }

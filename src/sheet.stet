@@ -18,7 +18,7 @@ pub fn Sheet.new(tracks: [Track], total: Total, decimals: Int?) -> Sheet {
     every stop in track.stops { 0s <= stop.time <= total }
   }
 
-  claim result.plays(tracks, total)
+  claim result.plays(tracks, total, decimals)
   claim if (every track in tracks { track.is_contained() }) { result.is_contained() }
 
   scale = if decimals is some(wanted) {
@@ -28,6 +28,7 @@ pub fn Sheet.new(tracks: [Track], total: Total, decimals: Int?) -> Sheet {
   }
 
   (definitions, chosen) = share_definitions(tracks, scale)
+  proof values_stay_contained(definitions, chosen, tracks, scale)
   rules = list_by_element(tracks, chosen)
   Sheet { definitions, chosen, rules, milliseconds: numeral.write(total.micros(), 3) }
 }
@@ -36,10 +37,10 @@ pub fn Sheet.new(tracks: [Track], total: Total, decimals: Int?) -> Sheet {
 // track's.
 fn share_definitions(tracks: [Track], scale: Scale) -> (List<Definition>, List<Size>) {
   proved require every track in tracks {
-    every stop in track.stops { 0s <= stop.time <= scale.total }
+    every stop in track.stops { scale.covers(stop.time) }
   }
 
-  claim define(result.0, result.1, tracks, scale.total)
+  claim define(result.0, result.1, tracks, scale)
   claim share(result.1, tracks)
 
   var indexes = Map<Definition, Size>(), chosen = List<Size>()
@@ -83,8 +84,11 @@ fn list_by_element(tracks: [Track], chosen: [Size]) -> Map<Text, List<Size>> {
 
 // The claims above are written in these terms.
 
-pub spec fn Sheet.plays(self, tracks: [Track], total: Duration) -> Bool {
-  define(@definitions, @chosen, tracks, total)
+pub spec fn Sheet.plays(self, tracks: [Track], total: Duration, decimals: Int?) -> Bool {
+  times = tracks.flat_map(track => track.stops.map(stop => stop.time))
+  (any scale: Scale {
+    scale.is_for(total, decimals, times) and define(@definitions, @chosen, tracks, scale)
+  })
     and share(@chosen, tracks)
     and assign(@rules, @chosen, tracks)
     and numeral.is_numeral(@milliseconds)
@@ -101,16 +105,11 @@ pub spec fn Sheet.is_contained(self) -> Bool {
 }
 
 // Whether each track has a definition that shows it, and there are no others.
-spec fn define(
-  definitions: [Definition],
-  chosen: [Size],
-  tracks: [Track],
-  total: Duration,
-) -> Bool {
+spec fn define(definitions: [Definition], chosen: [Size], tracks: [Track], scale: Scale) -> Bool {
   chosen.size == tracks.size
     and (every index in 0..definitions.size { chosen.has(index) })
     and every i, index in chosen {
-      0 <= index < definitions.size and definitions[index].shows(tracks[i], total)
+      0 <= index < definitions.size and definitions[index].shows(tracks[i], scale)
     }
 }
 
@@ -140,4 +139,19 @@ spec fn played_by(element: Text, chosen: [Size], tracks: [Track]) -> [Size] {
   last = tracks.last() else return []
   earlier = played_by(element, chosen, tracks[..tracks.size - 1])
   if last.element == element { earlier + [chosen[tracks.size - 1]] } else { earlier }
+}
+
+proof fn values_stay_contained(
+  definitions: [Definition],
+  chosen: [Size],
+  tracks: [Track],
+  scale: Scale,
+) {
+  require define(definitions, chosen, tracks, scale)
+
+  claim if (every track in tracks { track.is_contained() }) {
+    every definition in definitions {
+      every keyframe in definition.keyframes { stays_in_place(keyframe.value) }
+    }
+  }
 }
