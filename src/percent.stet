@@ -209,7 +209,6 @@ pub proof fn later_times_get_larger_percentages(
 
   claim is_less(first, second) and first != second
 
-  (a, b) = (number_in(first), number_in(second))
   total = scale.total.micros()
   prove every i: Int {
     every j: Int {
@@ -224,6 +223,8 @@ pub proof fn later_times_get_larger_percentages(
     prove rounded(earlier.micros(), total, i) < rounded(later.micros(), total, i)
     prove rounded(earlier.micros(), total, j) < rounded(later.micros(), total, j)
     mixed_decimals_keep_order(earlier.micros(), i, later.micros(), j, total)
+
+    // The printed numbers have those values, so they're in that order too.
     text_keeps_order(
       first,
       rounded(earlier.micros(), total, i),
@@ -321,8 +322,6 @@ proof fn mixed_decimals_keep_order(earlier: Int, i: Int, later: Int, j: Int, tot
   // And it's at least half a unit from the other's.
   prove (2 * low + 1) * total * q <= 200 * later * p * q
   prove 200 * earlier * p * q < (2 * high - 1) * total * p
-  prove (2 * low + 1) * q < (2 * high + 1) * p
-  prove (2 * low - 1) * q < (2 * high - 1) * p
 }
 
 proof fn text_keeps_order(first: [u8], a: Int, i: Int, second: [u8], b: Int, j: Int) {
