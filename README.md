@@ -49,7 +49,7 @@ For a page to open in a browser, run `stet run demo/main.stet > demo.html`.
 | `repeat(step, count, gap = 0s)` | Plays a step `count` times, each one gap after the one before it ends. |
 | `back_and_forth(step, count, gap = 0s)` | The same, but every second play is reversed, so a count of 2 is there and back. |
 | `timeline.add(step, offset)` | Adds a step at any time, such as `timeline.duration - 200ms`. |
-| `timeline.css(name, repeat = :times(1))` | Returns the style sheet. `repeat` can also be `:forever`. |
+| `timeline.css(name, repeat = :times(1), decimals = none)` | Returns the style sheet. `repeat` can also be `:forever`, and `decimals` shortens the percentages. |
 | `timeline.tracks()` | Returns each property's stops as data. |
 
 The first eight return a `Timeline`, which can be a step in another. An easing is `:linear`, `:ease`,
@@ -100,6 +100,26 @@ The result of `repeat` or `back_and_forth` can have **at most 1,000,000 changes*
 once for the first that applies of a count below 1, a negative gap, a result that's too long, and too
 many changes. A step with no changes returns at once, whatever the count.
 
+## Shorter percentages
+
+By default, percentages have enough decimals to tell every microsecond apart. You can ask for fewer,
+with any `repeat`. For three changes of 100 ms each:
+
+| Call | Stops |
+|-|-|
+| `timeline.css("intro")` | 0%, 33.3333%, 66.6667%, 100% |
+| `timeline.css("intro", decimals: 2)` | 0%, 33.33%, 66.67%, 100% |
+| `timeline.css("intro", :forever, decimals: 0)` | 0%, 33%, 67%, 100% |
+
+- Each stop's exact share of the duration is rounded to the nearest. A half goes up, and trailing
+  zeros are dropped. Nothing else in the sheet changes.
+- It only shortens, so asking for as many decimals as the default, or more, gives the default sheet.
+- **A stop gets more decimals if it would round to the same number as a stop at another time,**
+  anywhere in the sheet. It gets the fewest that tell it apart, and the other stops stay short. So
+  with 0 decimals, two 1-second spins and a 9-second pause have stops at 0%, 9.09%, 9.091%, 18% and
+  100%, since the first spin ends 0.1 ms before the second starts.
+- Stops at the same time get the same percentage throughout the sheet.
+
 ## What's refused
 
 A call fails with a `Problem`, which prints as a message such as
@@ -114,6 +134,7 @@ A call fails with a `Problem`, which prints as a message such as
 | `:bad_name`, `:bad_selector`, `:bad_property`, `:bad_value` | Some text would break the style sheet, or isn't allowed in a keyframe. |
 | `:duration_not_positive`, `:negative_wait`, `:too_long` | A time is out of range. |
 | `:count_not_positive`, `:too_many_changes` | `repeat` or `back_and_forth` has a count below 1, or would have more than 1,000,000 changes. |
+| `:negative_decimals` | `css` is asked for fewer than 0 decimals. |
 
 ## What it can't check
 
@@ -165,11 +186,17 @@ out of memory. The rest of these hold for every call that returns.
   one. Until its first change, a property has the value that this change starts from.
 
 **The text that `css` returns**
-- `css` is refused exactly when `tracks` is, or when the name fails its check.
+- `css` is refused exactly when `tracks` is, when the name fails its check, or when `decimals` is
+  negative.
 - Each track has a definition with a keyframe for each of its stops. That has the stop's value, and
   either its easing or a hold, which is `step-end` if the next value differs.
-- A percentage, as its digits are printed, is nearer to its stop's time than to any other
-  microsecond. They run from exactly 0% to exactly 100%, and a later time gets a larger one.
+- A percentage, as its digits are printed, is its stop's exact share, rounded with a half going up. It's
+  rounded to the decimals that were asked for, or the fewest more that tell it from the stops at other
+  times, and never to more than the default.
+- Percentages run from exactly 0% to exactly 100%. Throughout the sheet, a later time gets a larger
+  one, and stops at the same time get equal ones.
+- Unless fewer decimals than the default were asked for, a percentage is nearer to its stop's time
+  than to any other microsecond.
 - Identical tracks share one definition. Tracks that differ in their property, a time, a value or a
   printed easing never do. No definition is unused, and no two have the same name.
 - Each element has one rule, which lists each of its own tracks once and no others. All of them have
@@ -189,6 +216,8 @@ No test uses a real browser.
 - **That the text plays as it should.** The proof stops at the format in src/printer.stet, and
   doesn't cover how an easing is spelled. The tests parse the CSS of generated timelines, play it,
   and compare it with a separate model. Those use every call, every kind of easing and `repeat`.
+- **That asking for decimals leaves every byte but the percentages alone,** and that trailing zeros
+  are dropped. Shortened sheets are compared with default ones whose percentages the model rewrote.
 - **Mirrored easings,** by examples and generated curves, and by working out what a step and its
   reverse show at mirrored times.
 - **That a repeat or a back and forth has tracks when it should,** against the same model. A script
