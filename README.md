@@ -152,29 +152,36 @@ A call fails with a `Problem`, which prints as a message such as
 ## What's proved
 
 No index, sum or range check inside the package can fail. That leaves one `panic` in
-src/percent.stet and two in src/easing.stet, the checks on arguments in the last section, and running
-out of memory. The rest of these hold for every call that returns.
+src/percent.stet and two in src/easing.stet, the arguments under "What's checked at run time", and
+running out of memory.
+
+The rules below hold for every call that returns, with two limits:
+- An element is a selector as you spelled it. So an overlap between `ul>li` and `ul > li` isn't found.
+- Times are exact in a timeline and its tracks, but a sheet rounds them to percentages. With few
+  `decimals` that can show: at 0, a restart's 0.1 ms hold can grow to 1% of the whole duration.
 
 **Composing**
 - A sequence, a parallel group, a stagger or an `add` has each of its steps' changes once, at the
   right time, and no others. It lasts until all its steps have ended.
-- They're refused only for a negative wait or a timeline that's too long. `parallel` never is.
+- These calls are refused only for a negative gap or offset, or a result that's too long. `parallel`
+  never is.
 
 **Reversing and repeating**
 - A reversed step lasts as long as the step. It has each of its changes once, at the mirrored time and
-  with its values swapped, and no others. A missing start value is the one that the property's previous
-  change ends with. Mirroring its easing is only tested.
-- `reverse` is refused exactly when there's no such change. Otherwise its result has tracks exactly
-  when the step does.
-- Plays never drift. A repeat or a back and forth of a step with no overlap has each play's changes
-  once and no others, one step's length and one gap after the play before. It lasts until the last
-  play ends.
-- In such a repeat, just the changes that make room for a restart end early, by exactly 0.1 ms. The
-  final play is whole. A back and forth alternates between the whole step and its whole reverse.
-- They're refused exactly when the count, the gap, the length or the number of changes is out of
-  range, or a back and forth needs a reverse that's refused.
-- If a step has an overlap, a clash or two values at once, no repeat or back and forth of it has
-  tracks.
+  with its values swapped, and no others. Mirroring the easings is only tested.
+- In a step that's reversed, `from: none` stands for the value that the property's previous change
+  ends with. `reverse` is refused exactly when that previous change is missing.
+- `tracks` accepts a reversed step exactly when it accepts the step.
+- If a step has no overlap, its plays never drift: each starts one step's length and one gap after the
+  one before it starts. The result has each play's changes once and no others, and lasts until the
+  last play ends.
+- In a repeat of such a step, only a change that makes room for a restart ends early, by exactly
+  0.1 ms. The final play is whole.
+- A back and forth alternates between the whole step and its whole reverse.
+- `repeat` and `back_and_forth` are refused exactly when the count, the gap, the length or the number
+  of changes is out of range, or a back and forth needs a reverse that's refused.
+- If a step has an overlap, a clash or two values at once, `tracks` refuses every repeat and every
+  back and forth of it.
 
 **Tracks**
 - `tracks` is refused exactly when two changes overlap, a property has no value to start from or
@@ -182,21 +189,21 @@ out of memory. The rest of these hold for every call that returns.
 - Each property that's changed on an element has one track, and there are no other tracks.
 - The times of a track's stops strictly increase, from 0 to the timeline's duration.
 - Each change becomes two neighboring stops in its track, with its times, values and easing.
-- The rest of a track is holds. A hold only ends in another value where a change starts from that
-  one. Until its first change, a property has the value that this change starts from.
+- Between changes, a value holds still. It only jumps when a change starts, to that change's `from`.
+- Until its first change, a property has the value that this change starts from.
 
 **The text that `css` returns**
 - `css` is refused exactly when `tracks` is, when the name fails its check, or when `decimals` is
   negative.
-- Each track has a definition with a keyframe for each of its stops. That has the stop's value, and
-  either its easing or a hold, which is `step-end` if the next value differs.
-- A percentage, as its digits are printed, is its stop's exact share, rounded with a half going up. It's
-  rounded to the decimals that were asked for, or the fewest more that tell it from the stops at other
-  times, and never to more than the default.
+- Each track has a definition (a `@keyframes` rule) with one keyframe for each stop. A keyframe has
+  its stop's value, and the easing of the change that starts there. A hold that ends in a jump has
+  `step-end`.
+- A printed percentage is its stop's exact share of the duration, rounded with a half going up.
+- It's rounded to the decimals that you asked for, or the fewest more that tell it from the stops at
+  other times. It never has more than the default.
 - Percentages run from exactly 0% to exactly 100%. Throughout the sheet, a later time gets a larger
   one, and stops at the same time get equal ones.
-- Unless fewer decimals than the default were asked for, a percentage is nearer to its stop's time
-  than to any other microsecond.
+- With the default decimals, a percentage is nearer to its stop's time than to any other microsecond.
 - Identical tracks share one definition. Tracks that differ in their property, a time, a value or a
   printed easing never do. No definition is unused, and no two have the same name.
 - Each element has one rule, which lists each of its own tracks once and no others. All of them have
