@@ -55,6 +55,28 @@ pub fn split(css: Str, separator: u8) -> List<Text> {
   pieces.map(piece => copy piece.trim())
 }
 
+// Returns a selector's tokens with their escapes decoded, and without the spaces that mean nothing.
+pub fn selector_parts(css: Str) -> List<Text> {
+  var parts = List<Text>(), is_after_space = false, is_after_combinator = true
+  for Component { kind, text } in components(css) {
+    if kind is :space {
+      is_after_space = true
+      continue
+    }
+
+    is_combinator = kind is :punctuation('>' | '+' | '~')
+    if is_after_space and not is_after_combinator and not is_combinator { parts.push("descendant") }
+
+    start = if text.starts_with("#") { 1 } else { 0 }
+    (name, end) = read_name(text, start)
+    parts.push("{text[..start]}{name.map(byte => Int(byte))}{text[end..]}")
+    is_after_space = false
+    is_after_combinator = is_combinator
+  }
+
+  parts
+}
+
 fn components(css: Str) -> List<Component> {
   var found = List<Component>(), at = 0
   while at < css.size {
@@ -136,6 +158,9 @@ fn read_name(css: [u8], start: Int) -> (List<u8>, Int) {
 fn read_escape(css: [u8], at: Int) -> (u8, Int) {
   end = min(css.skip(at, hex_digits), at + 6)
   code = css[at..end].parse_digits(16) else return (css[at], at + 1)
+  byte = u8.of(code) else 255
+  if css[end..].starts_with("\r\n") { return (byte, end + 2) }
+
   has_space = css.get(end) is some(next) and spaces.has(next)
-  (u8.of(code) else 255, if has_space { end + 1 } else { end })
+  (byte, if has_space { end + 1 } else { end })
 }

@@ -1,5 +1,6 @@
 // Selectors that differ only in their spacing name one element.
 import keyframes { Place, Timeline, change, parallel, sequence }
+import random
 import ./parser
 
 fn move(selector: Str) -> Timeline { change(selector, "top", "0", "1px", 1s, :linear) }
@@ -50,4 +51,88 @@ test "any other difference makes two elements" {
 
 test "a selector that's refused is quoted with its own spacing" {
   expect move(" a>b,  c ") fails :bad_selector("a>b,  c")
+}
+
+const compounds: List<Text> = [
+  "a",
+  "*",
+  ".é",
+  "#a\u{a0}",
+  `[title~="a  >b]"]`,
+  "[ lang |= 'en\\'  +' ]",
+  "li:nth-child(2n+1)",
+  ":not(:is(a>b)\t~c)",
+  `.a\>b`,
+  `.a\+`,
+  `.a\\`,
+  `.a\(`,
+  `.a\ b`,
+  `.\é`,
+  `#\31 a`,
+  `#\31 `,
+]
+
+fn white_space(edit rng: random.Rng, least: Int) -> Text {
+  var text = ""
+  for _ in 0..least + rng.below(3) { text.add([" ", "\t", "\n", "\r", "\x0c"][rng.below(5)]) }
+  text
+}
+
+test "every spacing of a selector has the same spelling" (seed: u32) {
+  var rng = random.new(seed), given = white_space(edit rng, 0), parts = List<Text>()
+  for index in 0..1 + rng.below(5) {
+    if index > 0 and rng.below(3) == 0 {
+      given.add(white_space(edit rng, 1))
+    } else if index > 0 {
+      combinator = [">", "+", "~"][rng.below(3)]
+      given.add(white_space(edit rng, 0) + combinator)
+      given.add(white_space(edit rng, 0))
+      parts.push(combinator)
+    }
+
+    compound = compounds[rng.below(compounds.size)]
+    given.add(compound)
+    parts.push(compound)
+  }
+
+  given.add(white_space(edit rng, 0))
+  spelling: Text = parts.join(" ").trim()
+  expect printed(given) == spelling
+  expect parallel([move(given), move(spelling)]).tracks() fails :overlap(place)
+    and place.element == spelling
+}
+
+const pieces: List<Text> = [
+  "",
+  "a",
+  "z",
+  ".",
+  " ",
+  "\r",
+  "\n",
+  ">",
+  "~",
+  `\`,
+  `\31`,
+  "( >)",
+  `" +"`,
+]
+
+test "a browser reads a printed selector as it does the one that was given" {
+  pairs = pieces.flat_map(first => pieces.map(second => first + second))
+  for start in pairs {
+    for end in pairs {
+      given = "a{start}{end}_"
+
+      // A value has the same checks, but isn't respaced.
+      _ = change("a", "top", "0", given, 1s) catch :bad_value(_) {
+        expect move(given) fails :bad_selector(text) and text == given
+        continue
+      }
+
+      spelling = move(given).changes[0].element
+      expect (given, parser.selector_parts(spelling)) == (given, parser.selector_parts(given))
+      expect move(spelling).changes[0].element == spelling
+    }
+  }
 }
