@@ -16,9 +16,11 @@
 10. A step that has an overlap, a clash or two values at once is still refused after it's reversed, repeated or played back and forth, at the latest when its tracks or style sheet are asked for.
 11. Asking for decimals changes nothing in a sheet's text but the percentages of its stops.
 12. Stops at the same time get the same percentage throughout a sheet.
+13. A selector as it's printed matches exactly the elements that mine does.
 
 ## Other rules
-- An element is named by a CSS selector. Selectors that are spelled differently count as different elements, even `ul>li` and `ul > li`.
+- The white space that ends a hex escape is kept as it's written, and CR LF counts as one there. An escape that has none gets one before a combinator's, so `#\31>a` and `#\31 > a` are both printed with two spaces before the `>`.
+- A selector that's refused is quoted with my own spacing.
 - A change that starts just as another ends, but from a different value, is refused, unless it's a restart. With any pause between the two, the old value holds, and jumps when the second change starts.
 - Before its first change, a property shows the value that this change starts from, so that change has to give one.
 - Two properties that are only the same in some writing modes, such as `inline-size` and `width`, are accepted together.

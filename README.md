@@ -56,6 +56,14 @@ The first eight return a `Timeline`, which can be a step in another. An easing i
 `:ease_in`, `:ease_out`, `:ease_in_out`, `:cubic_bezier(x1, y1, x2, y2)`, `:steps(n)` or
 `:early_steps(n)`. A change with `:early_steps(1)` sets its value at once.
 
+## Selectors, properties and values
+
+Selectors that differ only in their spacing, such as `ul>li` and `ul > li`, are one element. Outside
+brackets, strings and escapes, a run of white space becomes one space, and `>`, `+` and `~` get one
+between them and their neighbors. Sheets, tracks and messages about a timeline use that spelling. The
+one space that may end a hex escape belongs to the escape, so `#\31 a` is the id `1a`. Any other
+difference makes two elements, as with `DIV` and `div`, or `:is(a>b)` and `:is(a > b)`.
+
 ## Reversing and repeating
 
 ```stet
@@ -151,12 +159,12 @@ A call fails with a `Problem`, which prints as a message such as
 
 ## What's proved
 
-No index, sum or range check inside the package can fail. That leaves one `panic` in
-src/percent.stet and two in src/easing.stet, the arguments under "What's checked at run time", and
-running out of memory.
+No index, sum or range check inside the package can fail. That leaves one `panic` each in
+src/percent.stet and src/syntax.stet and two in src/easing.stet, the arguments under "What's checked
+at run time", and running out of memory.
 
 The rules below hold for every call that returns, with two limits:
-- An element is a selector as you spelled it. So an overlap between `ul>li` and `ul > li` isn't found.
+- An element is a selector as it's printed. So an overlap between `DIV` and `div` isn't found.
 - Times are exact in a timeline and its tracks, but a sheet rounds them to percentages. With few
   `decimals` that can show: at 0, a restart's 0.1 ms hold can grow to 1% of the whole duration.
 
@@ -232,6 +240,8 @@ No test uses a real browser.
 - **That hostile text leaves the rest of the sheet alone.** Generated names and values have to be
   refused, or else be found in their places by a separate CSS parser. That also covers the refusal
   of a list of selectors.
+- **That every spacing of a selector is printed in one way, and means what it did.** Generated
+  selectors are spaced at random, and that parser has to find the same tokens before and after.
 - **Which properties clash.** Every pair of a box's sides and corners is compared with a model of the
   writing modes. Other properties are tried against their namesakes, under their older names and
   with vendors' prefixes. The lists of names were written by hand.

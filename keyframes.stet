@@ -47,7 +47,7 @@ pub fn change(
 ) -> Timeline fails Problem {
   claim succeeds
     == (0s < duration <= longest_total
-      and syntax.is_selector(element.trim())
+      and syntax.is_selector(syntax.canonical_selector(element.trim()))
       and syntax.is_property(syntax.canonical_property(property))
       and (if from is some(value) { syntax.is_self_contained(value.trim()) } else { true })
       and syntax.is_self_contained(to.trim()))
@@ -61,7 +61,7 @@ pub fn change(
   }
 
   claim if succeeds and result.changes is [only] {
-    only.element == element.trim()
+    only.element == syntax.canonical_selector(element.trim())
       and only.property == syntax.canonical_property(property)
       and only.to == to.trim()
       and if from is some(value) {
@@ -75,7 +75,7 @@ pub fn change(
   if duration > longest_total { fail :too_long }
 
   only = Change {
-    element: element.trim(),
+    element: checked_selector(element.trim()),
     property: syntax.canonical_property(property),
     from: from.map(value => value.trim()),
     to: to.trim(),
@@ -88,8 +88,14 @@ pub fn change(
   Timeline { changes: [only], duration }
 }
 
+fn checked_selector(given: Str) -> Text fails Problem {
+  selector = syntax.canonical_selector(given)
+  if not syntax.is_selector(selector) { fail :bad_selector(given) }
+
+  selector
+}
+
 fn refuse_bad_syntax(given: Change) fails Problem {
-  if not syntax.is_selector(given.element) { fail :bad_selector(given.element) }
   if not syntax.is_property(given.property) { fail :bad_property(given.property) }
   if given.from is some(from) and not syntax.is_self_contained(from) { fail :bad_value(from) }
   if not syntax.is_self_contained(given.to) { fail :bad_value(given.to) }

@@ -10,6 +10,8 @@ pub const vendor_prefixes: List<Text> = ["-webkit-", "-moz-", "-ms-", "-o-"]
 const quotes = ascii_set("\"'")
 const line_breaks = ascii_set("\n\r\x0c")
 const css_spaces = ascii_set(" \t\n\r\x0c")
+const combinators = ascii_set(">+~")
+const hex_digits = ascii_set("0123456789abcdefABCDEF")
 
 // A bare URL without these ends at its first parenthesis, however a browser reads it.
 const unsafe_in_bare_url = ascii_set(`"'\([]{}`)
@@ -17,6 +19,39 @@ const unsafe_in_bare_url = ascii_set(`"'\([]{}`)
 // A list of selectors is refused, since "a, b" could hide an overlap with "a".
 pub fn is_selector(text: Str) -> Bool {
   is_self_contained(text) and css_syntax.find_outside(text, ",") == text.size
+}
+
+// Outside brackets, strings and escapes, makes each run of white space one space, and puts one
+// between a combinator and its neighbors. Text with a broken token is returned as it is.
+pub fn canonical_selector(text: Str) -> Text {
+  var spelled = List<u8>(), depth = 0, at = 0, needs_space = false, space: Str = ""
+  while at < text.size {
+    decreases text.size - at
+
+    end = token_end(text, at) else return text
+    token = text.bytes[at..end]
+    at = end
+    if depth == 0 and css_spaces.has(token[0]) {
+      needs_space = true
+      continue
+    }
+
+    is_combinator = depth == 0 and combinators.has(token[0])
+    if needs_space or is_combinator { spelled.extend(space) }
+    spelled.extend(token)
+    needs_space = is_combinator
+    space = if swallows_a_space(token) { "  " } else { " " }
+
+    if token[0] is '(' | '[' { depth += 1 }
+    if token[0] is ')' | ']' { depth -= 1 }
+  }
+
+  spelled.into_text() else panic("spaces only come and go between characters")
+}
+
+// Whether a token is a hex escape that a space after it would be a part of.
+fn swallows_a_space(token: [u8]) -> Bool {
+  token.size > 1 and token[0] == '\\' and token.skip(1, hex_digits) == token.size
 }
 
 // A keyframe ignores the properties of the animation itself, apart from its timing function, which
@@ -96,13 +131,28 @@ fn token_end(text: [u8], at: Int) -> Int? {
     // those of punctuation are needed for classes such as `.\32xl\:wide`.
     escaped = try text.get(at + 1)
     return if escaped == '3' or not (escaped.is_letter() or escaped.is_digit()) {
-      at + 2
+      escape_end(text, at)
     } else {
       none
     }
   }
 
   at + 1
+}
+
+// After its backslash, an escape has one byte, or else up to six hex digits and maybe one space.
+fn escape_end(text: [u8], at: Int) -> Int {
+  require 0 <= at < text.size - 1
+
+  claim at + 2 <= result <= text.size
+  claim every byte in text[at + 2..result] { hex_digits.has(byte) or css_spaces.has(byte) }
+
+  end = text[..min(at + 7, text.size)].skip(at + 1, hex_digits)
+  if end == at + 1 { return at + 2 }
+
+  // A browser reads CR LF as one space.
+  if text[end..].starts_with("\r\n") { return end + 2 }
+  if text.get(end) is some(next) and css_spaces.has(next) { end + 1 } else { end }
 }
 
 fn opens_bare_url(text: [u8], at: Int) -> Bool {

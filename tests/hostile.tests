@@ -69,8 +69,11 @@ fn try_in(slot: Slot, text: Str) -> Bool {
   expect not css.lower_ascii().contains("</style")
   rules = parser.rules(css)
   expect rules.map(rule => rule.is_at_rule) == [true, true, false, false]
+  respaced = rules[2].prelude
+  expect respaced.words().list().join("") == selector.words().list().join("")
+  expect parser.selector_parts(respaced) == parser.selector_parts(selector)
   expect rules.map(rule => parser.split(rule.prelude, ','))
-    == [["@keyframes {name}-1"], ["@keyframes {name}-2"], [selector.trim()], ["#second"]]
+    == [["@keyframes {name}-1"], ["@keyframes {name}-2"], [respaced], ["#second"]]
   expect_keyframes(rules[0].body, property.trim(), from.trim(), to.trim())
   expect_keyframes(rules[1].body, "opacity", "0.1", "0.9")
   for number in 1..=2 {
