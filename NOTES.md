@@ -34,7 +34,8 @@
 - If fewer are asked for, a stop gets that many, unless a stop at another time, anywhere in the sheet, would round to the same number. Then it gets the fewest more at which none would. The first and last stops are always 0% and 100%.
 - A negative number of decimals is refused, even for a timeline with no changes. A bad name is reported before it, and a problem in the timeline after it.
 - A definition is one `@keyframes` rule for one property. They're numbered in the order that they're first needed, and each element has a rule of its own that lists them.
-- Spaces around a selector, a property or a value are dropped. A property's case is ignored, unless it's a custom one. Values are compared as text, so `0` isn't `0px`.
+- Spaces around a selector, a property or a value are dropped. Values are compared as text, so `0` isn't `0px`.
+- A property that's refused for its capitals or a character beyond ASCII is quoted with my own capitals. One that's only refused for something else, as `Animation-Name` is, is quoted as it would be printed.
 - A selector or a value can't have a comment, a brace outside a string, `</style`, a `;`, `!` or `@` outside all brackets and strings, or an escape outside a string for anything but a digit or punctuation. A selector can't be a list.
 - A URL needs quotes if it has a bracket, a brace, a quote or a backslash.
 - `animation` and the `animation-` properties can't be changed, with or without a vendor's prefix.

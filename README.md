@@ -64,6 +64,10 @@ between them and their neighbors. Sheets, tracks and messages about a timeline u
 one space that may end a hex escape belongs to the escape, so `#\31 a` is the id `1a`. Any other
 difference makes two elements, as with `DIV` and `div`, or `:is(a>b)` and `:is(a > b)`.
 
+A property's case is ignored, but it's refused if it has a capital directly after a small letter, as
+`backgroundColor` does, or any character beyond ASCII. None of that applies to a custom property,
+such as `--myColor`.
+
 ## Reversing and repeating
 
 ```stet
@@ -242,13 +246,14 @@ No test uses a real browser.
   of a list of selectors.
 - **That every spacing of a selector is printed in one way, and means what it did.** Generated
   selectors are spaced at random, and that parser has to find the same tokens before and after.
+- **Which spellings of a property are accepted,** with every capitalization of some names, and
+  generated characters beyond ASCII.
 - **Which properties clash.** Every pair of a box's sides and corners is compared with a model of the
   writing modes. Other properties are tried against their namesakes, under their older names and
   with vendors' prefixes. The lists of names were written by hand.
 - **Which problem a refusal reports,** and the place that it names.
-- **By examples alone:** that real names and values are accepted, that a property's case is ignored,
-  that the `animation` properties are refused, what `all` sets, and the order of tracks, definitions
-  and rules.
+- **By examples alone:** that real names and values are accepted, that the `animation` properties are
+  refused, what `all` sets, and the order of tracks, definitions and rules.
 
 ## What's checked at run time
 

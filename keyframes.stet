@@ -48,7 +48,8 @@ pub fn change(
   claim succeeds
     == (0s < duration <= longest_total
       and syntax.is_selector(syntax.canonical_selector(element.trim()))
-      and syntax.is_property(syntax.canonical_property(property))
+      and not syntax.is_misspelled_property(property.trim())
+      and syntax.is_property(syntax.canonical_property(property.trim()))
       and (if from is some(value) { syntax.is_self_contained(value.trim()) } else { true })
       and syntax.is_self_contained(to.trim()))
 
@@ -62,7 +63,7 @@ pub fn change(
 
   claim if succeeds and result.changes is [only] {
     only.element == syntax.canonical_selector(element.trim())
-      and only.property == syntax.canonical_property(property)
+      and only.property == syntax.canonical_property(property.trim())
       and only.to == to.trim()
       and if from is some(value) {
         only.from is some(kept) and kept == value.trim()
@@ -76,7 +77,7 @@ pub fn change(
 
   only = Change {
     element: checked_selector(element.trim()),
-    property: syntax.canonical_property(property),
+    property: checked_property(property.trim()),
     from: from.map(value => value.trim()),
     to: to.trim(),
     easing,
@@ -84,7 +85,7 @@ pub fn change(
     end: duration,
   }
 
-  refuse_bad_syntax(only)
+  refuse_bad_values(only)
   Timeline { changes: [only], duration }
 }
 
@@ -95,8 +96,16 @@ fn checked_selector(given: Str) -> Text fails Problem {
   selector
 }
 
-fn refuse_bad_syntax(given: Change) fails Problem {
-  if not syntax.is_property(given.property) { fail :bad_property(given.property) }
+fn checked_property(given: Str) -> Text fails Problem {
+  if syntax.is_misspelled_property(given) { fail :bad_property(given) }
+
+  property = syntax.canonical_property(given)
+  if not syntax.is_property(property) { fail :bad_property(property) }
+
+  property
+}
+
+fn refuse_bad_values(given: Change) fails Problem {
   if given.from is some(from) and not syntax.is_self_contained(from) { fail :bad_value(from) }
   if not syntax.is_self_contained(given.to) { fail :bad_value(given.to) }
 }

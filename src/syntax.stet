@@ -69,10 +69,21 @@ fn without_vendor_prefix(name: Str) -> Str {
   name
 }
 
+// Whether a name looks like JavaScript's, as backgroundColor does, or has a character that none of
+// CSS's own names have. A browser would silently ignore it.
+pub fn is_misspelled_property(name: Str) -> Bool {
+  if name.starts_with("--") { return false }
+
+  for at in 1..name.size {
+    if name[at - 1] is 'a'..='z' and name[at] is 'A'..='Z' { return true }
+  }
+
+  not name.is_ascii()
+}
+
 // CSS ignores the case of a property's name, unless it's a custom one.
 pub fn canonical_property(name: Str) -> Text {
-  trimmed = name.trim()
-  if trimmed.starts_with("--") { trimmed } else { trimmed.lower_ascii() }
+  if name.starts_with("--") { name } else { name.lower_ascii() }
 }
 
 pub fn is_identifier(text: Str) -> Bool {
