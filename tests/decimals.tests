@@ -1,5 +1,5 @@
 // Asking for fewer decimals in a sheet's percentages.
-import keyframes { Problem, Timeline, change, parallel, pause, repeat, sequence }
+import keyframes { Problem, Timeline, change, parallel, pause, repeat, sequence, stagger }
 import ./parser
 
 fn fade(from: Str?, to: Str, duration: Duration, element: Str = "#a") -> Timeline {
@@ -107,4 +107,43 @@ test "stops that round apart stay short, even if one more decimal would merge th
   timeline = sequence([fade("0", "1", 1249ms), fade("1", "0", 2ms), pause(8749ms)])
   expect percentages(timeline.css("x", decimals: 0)) == ["0% 12% 13% 100%"]
   expect percentages(timeline.css("x", decimals: 1)) == ["0% 12.49% 12.51% 100%"]
+}
+
+test "few decimals don't freeze a spin" {
+  expect percentages(repeat(spin(), 8).css("x", decimals: 0)) == [
+    "0% 12.499% 12.5% 24.999% 25% 37.499% 37.5% 49.999% 50% "
+      + "62.499% 62.5% 74.999% 75% 87.499% 87.5% 100%",
+  ]
+}
+
+test "few decimals keep a stagger even" {
+  moves = List.filled_by(5, i => change("#e{i}", "top", "0", "1px", 300ms, :linear))
+  timeline = sequence([stagger(150ms, moves), pause(10_100ms)])
+  expect percentages(timeline.css("x", decimals: 0)) == [
+    "0% 2.7% 100%",
+    "0% 1.4% 4.1% 100%",
+    "0% 2.7% 5.5% 100%",
+    "0% 4.1% 6.8% 100%",
+    "0% 5.5% 8.2% 100%",
+  ]
+
+  expect percentages(timeline.css("x", decimals: 2)) == [
+    "0% 2.73% 100%",
+    "0% 1.36% 4.09% 100%",
+    "0% 2.73% 5.45% 100%",
+    "0% 4.09% 6.82% 100%",
+    "0% 5.45% 8.18% 100%",
+  ]
+}
+
+test "a stop can move 8 ms either way, and no more" {
+  for (duration, middle) in [
+    (1008ms, "10%"),
+    (1008ms + 1us, "10.1%"),
+    (992ms, "10%"),
+    (992ms - 1us, "9.9%"),
+  ] {
+    css = fade_and_wait(duration, 10s - duration).css("x", decimals: 0)
+    expect percentages(css) == ["0% {middle} 100%"]
+  }
 }
