@@ -188,6 +188,11 @@ spec fn is_near(part: Int, whole: Int, time: Int, total: Int) -> Bool {
     and (time != total or part == whole)
 }
 
+// Whether part / whole of a total is within 8 ms of a time. Both are in microseconds.
+spec fn is_within_8ms(part: Int, whole: Int, time: Int, total: Int) -> Bool {
+  (part * total - time * whole).abs() <= 8000 * whole
+}
+
 // Whether one printed percentage is a smaller number than another.
 pub spec fn is_less(first: [u8], second: [u8]) -> Bool {
   opaque
@@ -258,6 +263,20 @@ pub proof fn both_ends_are_exact(text: [u8], time: Duration, scale: Scale) {
 
   claim if time == 0s { reads_as(text, 0, decimals: 0) }
   claim if time == scale.total { reads_as(text, 100, decimals: 0) }
+}
+
+// However it's shortened, the time that a percentage stands for is within 8 ms of its stop's.
+pub proof fn no_stop_strays_from_its_time(text: [u8], time: Duration, scale: Scale) {
+  require marks(text, time, scale)
+
+  spec number = number_in(text)
+
+  claim is_within_8ms(
+    numerator(number),
+    100 * denominator(number),
+    time.micros(),
+    scale.total.micros(),
+  )
 }
 
 // Unless it's shortened, a percentage is nearer to its time than to any other microsecond.

@@ -30,7 +30,7 @@ test "neighboring microseconds print apart in any total" (total: Total, pick: Du
   expect read_percentage(scale.percentage(time)) < read_percentage(scale.percentage(time + 1us))
 }
 
-test "shortened percentages keep their order, however their lengths differ" (
+test "shortened percentages keep their order and their times, however their lengths differ" (
   total: Total,
   start: Duration,
   gaps: List<(u8, u8)>,
@@ -47,4 +47,10 @@ test "shortened percentages keep their order, however their lengths differ" (
   scale = Scale.shortened(total, decimals, times)
   printed = Set.of(times).keys().sorted().map(at => read_percentage(scale.percentage(at)))
   for i in 1..printed.size { expect printed[i - 1] < printed[i] }
+
+  for at in times {
+    units = decimal.read(scale.percentage(at).trim_suffix("%"), 16) else panic("not a percentage")
+    error = i128(units) * i128(total.micros()) - i128(at.micros()) * i128(10.pow(18))
+    expect max(error, -error) <= 8000 * i128(10.pow(18))
+  }
 }
