@@ -1,7 +1,7 @@
 # Notes
 
 ## Open questions about the spec
-- The decimals that are asked for can be too few to tell two stops apart, as 2 are for the 0.1 ms of a restart in an 11-second timeline. Rounding every stop to them would break rule 3, so just those stops get more. Would you rather that the whole sheet got more, or that the call was refused?
+None.
 
 ## Rules that must always hold
 1. Each change happens when I said: after the step before it in a sequence, with the others in a parallel group, and one gap later than the last in a stagger. Only a restart between two plays of a repeat ends a change early.
@@ -17,6 +17,7 @@
 11. Asking for decimals changes nothing in a sheet's text but the percentages of its stops.
 12. Stops at the same time get the same percentage throughout a sheet.
 13. A selector as it's printed matches exactly the elements that mine does.
+14. No stop is printed more than 8 ms from its time.
 
 ## Other rules
 - The white space that ends a hex escape is kept as it's written, and CR LF counts as one there. An escape that has none gets one before a combinator's, so `#\31>a` and `#\31 > a` are both printed with two spaces before the `>`.
@@ -31,7 +32,7 @@
 - A timeline with no changes gives an empty style sheet.
 - A percentage is its stop's exact share of the duration, rounded once. A half goes up, and trailing zeros are dropped.
 - By default, percentages are rounded to the fewest decimals that tell all the timeline's microseconds apart. Asking for that many or more gives the same sheet.
-- If fewer are asked for, a stop gets that many, unless a stop at another time, anywhere in the sheet, would round to the same number. Then it gets the fewest more at which none would. The first and last stops are always 0% and 100%.
+- If fewer are asked for, a stop has a number to itself at some decimals if no stop at another time, anywhere in the sheet, would round to that number at those decimals, however many that other stop is printed with. The first and last stops are always 0% and 100%.
 - A negative number of decimals is refused, even for a timeline with no changes. A bad name is reported before it, and a problem in the timeline after it.
 - A definition is one `@keyframes` rule for one property. They're numbered in the order that they're first needed, and each element has a rule of its own that lists them.
 - Spaces around a selector, a property or a value are dropped. Values are compared as text, so `0` isn't `0px`.

@@ -126,10 +126,11 @@ with any `repeat`. For three changes of 100 ms each:
 - Each stop's exact share of the duration is rounded to the nearest. A half goes up, and trailing
   zeros are dropped. Nothing else in the sheet changes.
 - It only shortens, so asking for as many decimals as the default, or more, gives the default sheet.
-- **A stop gets more decimals if it would round to the same number as a stop at another time,**
-  anywhere in the sheet. It gets the fewest that tell it apart, and the other stops stay short. So
-  with 0 decimals, two 1-second spins and a 9-second pause have stops at 0%, 9.09%, 9.091%, 18% and
-  100%, since the first spin ends 0.1 ms before the second starts.
+- **A stop gets more decimals if it would move by more than 8 ms, or round to the same number as a
+  stop at another time,** anywhere in the sheet. It gets the fewest at which it does neither, and the
+  other stops stay short. So with 0 decimals, two 1-second spins and a 9-second pause have stops at
+  0%, 9.09%, 9.091%, 18.2% and 100%. The first spin ends 0.1 ms before the second starts, and 18%
+  would end the second 20 ms early.
 - Stops at the same time get the same percentage throughout the sheet.
 
 ## What's refused
@@ -170,7 +171,7 @@ at run time", and running out of memory.
 The rules below hold for every call that returns, with two limits:
 - An element is a selector as it's printed. So an overlap between `DIV` and `div` isn't found.
 - Times are exact in a timeline and its tracks, but a sheet rounds them to percentages. With few
-  `decimals` that can show: at 0, a restart's 0.1 ms hold can grow to 1% of the whole duration.
+  `decimals`, each stop can move by up to 8 ms, so a restart's 0.1 ms hold can grow to about 16 ms.
 
 **Composing**
 - A sequence, a parallel group, a stagger or an `add` has each of its steps' changes once, at the
@@ -211,8 +212,9 @@ The rules below hold for every call that returns, with two limits:
   its stop's value, and the easing of the change that starts there. A hold that ends in a jump has
   `step-end`.
 - A printed percentage is its stop's exact share of the duration, rounded with a half going up.
-- It's rounded to the decimals that you asked for, or the fewest more that tell it from the stops at
-  other times. It never has more than the default.
+- It's rounded to the decimals that you asked for, or the fewest more that both tell it from the
+  stops at other times and keep it within 8 ms. It never has more than the default.
+- No stop is printed more than 8 ms from its time.
 - Percentages run from exactly 0% to exactly 100%. Throughout the sheet, a later time gets a larger
   one, and stops at the same time get equal ones.
 - With the default decimals, a percentage is nearer to its stop's time than to any other microsecond.

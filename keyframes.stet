@@ -346,7 +346,8 @@ pub fn Timeline.tracks(self) -> List<Track> fails Problem {
 
 // Returns a style sheet that plays the timeline. Its @keyframes rules are called NAME-1, NAME-2 and
 // so on, so each timeline on a page needs a name of its own. `decimals` shortens its percentages
-// to that many, except where a stop needs more to stay apart from another.
+// to that many, except where a stop needs more to stay apart from another or within 8ms of its
+// time.
 pub fn Timeline.css(self, name: Str, repeat: Repeat = :times(1), decimals: Int? = none) -> Text
     fails Problem {
   claim succeeds == (syntax.is_identifier(name) and (decimals else 0) >= 0 and @is_sound())

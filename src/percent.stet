@@ -6,6 +6,9 @@ import ./numeral { denominator, is_numeral, numerator }
 const most_parts = 1_000_000_000_000_000_000
 pub const longest_total: Duration = most_parts * 1us
 
+// The most that rounding may move a stop, which is about half a frame.
+const largest_shift = 8ms
+
 pub type Total = Duration where 0s < it <= longest_total
 
 // Divides a total into a power of ten of equal parts, so that a number of parts is exactly a
@@ -50,6 +53,17 @@ fn Grid.confuses(self, time: Duration, others: [Duration]) -> Bool {
   others.any(other => other != time and @position(other) == @position(time))
 }
 
+// Whether a time's position is too far from it.
+fn Grid.misplaces(self, time: Duration) -> Bool {
+  proved require 0s <= time <= @total
+
+  // These are microseconds times the number of parts, so that nothing is rounded.
+  parts = i128(@parts)
+  exact = parts * time.micros()
+  printed = i128(@position(time)) * @total.micros()
+  max(printed - exact, exact - printed) > parts * largest_shift.micros()
+}
+
 // Gives each time in a sheet its percentage.
 pub type Scale {
   pub readonly total: Total,
@@ -70,7 +84,8 @@ pub fn Scale.new(total: Total) -> Scale {
   Scale { total, wanted: none, times: [], coarsest: Grid.new(total, most_decimals: none) }
 }
 
-// Returns a scale that only goes beyond some decimals where it has to, to tell these times apart.
+// Returns a scale that only goes beyond some decimals where it has to, to keep these times apart
+// and near their places.
 pub fn Scale.shortened(total: Total, decimals: Int, take times: List<Duration>) -> Scale {
   require decimals >= 0
   proved require every time in times { 0s <= time <= total }
@@ -92,7 +107,7 @@ pub fn Scale.percentage(self, time: Duration) -> Text {
   "{numeral.write(grid.position(time), grid.decimals)}%"
 }
 
-// Returns the coarsest grid on which a time has a position to itself.
+// Returns the coarsest grid on which a time has a position to itself, and near enough to it.
 fn Scale.grid_for(self, time: Duration) -> Grid {
   require 0s <= time <= @total
 
@@ -103,7 +118,7 @@ fn Scale.grid_for(self, time: Duration) -> Grid {
   nearest = @times[max(index - 1, 0)..min(index + 2, @times.size)]
 
   var grid = @coarsest
-  while not grid.is_finest() and grid.confuses(time, nearest) {
+  while not grid.is_finest() and (grid.misplaces(time) or grid.confuses(time, nearest)) {
     invariant grid.total == @total and grid.decimals >= @coarsest.decimals
     invariant every fewer in 0..grid.decimals { not @are_enough(fewer, time) }
 
@@ -148,14 +163,17 @@ pub spec fn Scale.covers(self, time: Duration) -> Bool {
 }
 
 // Whether some decimals tell every microsecond apart, or else are at least those that were asked
-// for, and tell a time from all the others.
+// for, keep a time within 8 ms, and tell it from all the others.
 spec fn Scale.are_enough(self, decimals: Int, time: Duration) -> Bool {
   total = @total.micros()
+  units = rounded(time.micros(), total, decimals)
   tell_microseconds_apart(decimals, @total)
-    or (@wanted is some(wanted) and decimals >= wanted and every other in @times {
-      other == time
-        or rounded(other.micros(), total, decimals) != rounded(time.micros(), total, decimals)
-    })
+    or (@wanted is some(wanted)
+      and decimals >= wanted
+      and is_within_8ms(units, 100 * 10.power(decimals), time.micros(), total)
+      and every other in @times {
+        other == time or rounded(other.micros(), total, decimals) != units
+      })
 }
 
 spec fn Scale.needs(self, decimals: Int, time: Duration) -> Bool {
@@ -277,6 +295,29 @@ pub proof fn no_stop_strays_from_its_time(text: [u8], time: Duration, scale: Sca
     time.micros(),
     scale.total.micros(),
   )
+
+  total = scale.total.micros()
+  prove every decimals: Int {
+    if scale.needs(decimals, time)
+        and reads_as(text, rounded(time.micros(), total, decimals), decimals) {
+      is_within_8ms(numerator(number), 100 * denominator(number), time.micros(), total)
+    }
+  } by {
+    prove is_within_8ms(
+      rounded(time.micros(), total, decimals),
+      100 * 10.power(decimals),
+      time.micros(),
+      total,
+    )
+    equal_fractions_are_as_near(
+      numerator(number),
+      100 * denominator(number),
+      rounded(time.micros(), total, decimals),
+      100 * 10.power(decimals),
+      time.micros(),
+      total,
+    )
+  }
 }
 
 // Unless it's shortened, a percentage is nearer to its time than to any other microsecond.
@@ -307,9 +348,10 @@ pub proof fn a_full_percentage_keeps_its_microsecond(text: [u8], time: Duration,
 }
 
 proof fn equal_fractions_are_as_near(a: Int, b: Int, c: Int, d: Int, time: Int, total: Int) {
-  require b > 0, d > 0, a * d == c * b, is_near(c, d, time, total)
+  require b > 0, d > 0, a * d == c * b
 
-  claim is_near(a, b, time, total)
+  claim if is_near(c, d, time, total) { is_near(a, b, time, total) }
+  claim if is_within_8ms(c, d, time, total) { is_within_8ms(a, b, time, total) }
 }
 
 proof fn rounding_keeps_order(total: Int, decimals: Int) {

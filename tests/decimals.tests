@@ -81,7 +81,7 @@ expect parallel([spin(), spin()]).css("x", decimals: 0) fails :overlap(_)
 test "a restart's stops get the decimals that keep them apart, and the others stay short" {
   timeline = sequence([repeat(spin(), 2), pause(9s)])
   expect percentages(timeline.css("x", decimals: 2)) == ["0% 9.09% 9.091% 18.18% 100%"]
-  expect percentages(timeline.css("x", decimals: 0)) == ["0% 9.09% 9.091% 18% 100%"]
+  expect percentages(timeline.css("x", decimals: 0)) == ["0% 9.09% 9.091% 18.2% 100%"]
 }
 
 test "no stop is rounded onto either end" {
@@ -104,9 +104,14 @@ test "a time that needs more decimals in one track has them in all" {
 }
 
 test "stops that round apart stay short, even if one more decimal would merge them" {
-  timeline = sequence([fade("0", "1", 1249ms), fade("1", "0", 2ms), pause(8749ms)])
+  timeline = sequence([fade("0", "1", 124_900us), fade("1", "0", 200us), pause(874_900us)])
   expect percentages(timeline.css("x", decimals: 0)) == ["0% 12% 13% 100%"]
   expect percentages(timeline.css("x", decimals: 1)) == ["0% 12.49% 12.51% 100%"]
+}
+
+test "a stop has to be apart from the others and near its time at the same decimals" {
+  timeline = sequence([fade("0", "1", 1249ms), fade("1", "0", 2ms), pause(8749ms)])
+  expect percentages(timeline.css("x", decimals: each(0, 1))) == ["0% 12.49% 12.51% 100%"]
 }
 
 test "few decimals don't freeze a spin" {

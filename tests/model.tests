@@ -376,6 +376,12 @@ fn rounded(time: Duration, total: Duration, decimals: Int) -> Text {
   "{decimal.text(units, decimals).without_trailing_zeros()}%"
 }
 
+fn is_on_time(percentage: Str, time: Duration, total: Duration) -> Bool {
+  whole = i128(10.pow(18))
+  share = decimal.read(percentage.trim_suffix("%"), 16) else panic("not a percentage")
+  whole * (time - 8ms).micros() <= i128(share) * total.micros() <= whole * (time + 8ms).micros()
+}
+
 // Rewrites the percentages in a sheet that has stops at these times, and leaves the rest alone.
 fn shortened(css: Str, times: [Duration], total: Duration, wanted: Int) -> Text {
   var most = 0
@@ -386,7 +392,9 @@ fn shortened(css: Str, times: [Duration], total: Duration, wanted: Int) -> Text 
     texts = times.map(time => rounded(time, total, decimals))
     for i, text in texts {
       is_alone = texts.count(other => other == text) == 1
-      if is_alone { replacements[rounded(times[i], total, most)] = text }
+      if is_alone and is_on_time(text, times[i], total) {
+        replacements[rounded(times[i], total, most)] = text
+      }
     }
   }
 
