@@ -277,3 +277,34 @@ test "with any prefix, just the animation's own properties can't be changed" {
     }
   }
 }
+
+test "a prefix doesn't hide a shorthand's clash" {
+  (first, second) = each(
+    ("-webkit-mask", "mask-position"),
+    ("mask", "-webkit-mask-position"),
+    ("-webkit-flex", "-ms-flex-grow"),
+    ("-webkit-mask-box-image", "-webkit-mask-box-image-slice"),
+    ("-webkit-transform-origin", "-webkit-transform-origin-x"),
+    ("-moz-border-start", "-moz-border-start-color"),
+    ("margin", "-webkit-margin-start"),
+  )
+
+  expect is_refused(first, second) and is_refused(second, first)
+}
+
+test "a property's prefixed form is accepted, as are pairs that depend on a writing mode or a draft" {
+  (first, second) = each(
+    ("mask", "-webkit-mask"),
+    ("transform", "-webkit-transform"),
+    ("-webkit-mask-size", "mask-position"),
+    ("width", "inline-size"),
+    ("margin-left", "-webkit-margin-start"),
+    ("text-align", "text-align-last"),
+    ("columns", "column-wrap"),
+    ("line-clamp", "max-lines"),
+    ("rule", "column-rule"),
+    ("row-rule", "row-rule-color"),
+  )
+
+  expect not is_refused(first, second) and not is_refused(second, first)
+}
