@@ -308,3 +308,88 @@ test "a property's prefixed form is accepted, as are pairs that depend on a writ
 
   expect not is_refused(first, second) and not is_refused(second, first)
 }
+
+const any_prefixes: List<Text> = prefixes + ["-epub-"]
+
+test "properties with any prefixes clash just as they do without them" {
+  names = Set.of(all_names().filter(name => not name.starts_with("-")) + ["all"]).keys()
+  choices = any_prefixes + [""]
+  pairs = choices.flat_map(a => choices.map(b => (a, b)))
+  for index, first in names {
+    others = names.filter(name => name != first)
+    clashing = others.filter(second => is_refused(first, second))
+    for turn, (a, b) in pairs {
+      expect a == b or not is_refused(a + first, b + first)
+
+      // Most names don't clash, so the pairs of prefixes take turns to be tried on all of them.
+      tried = if turn == index % pairs.size { others } else { clashing }
+      expect (a + first, b, tried.filter(second => is_refused(a + first, b + second)))
+        == (a + first, b, clashing)
+    }
+  }
+}
+
+// The properties that only exist with a prefix, and the boxes that they belong to.
+fn vendors_names() -> List<Text> {
+  var names: List<Text> = ["margin", "padding", "border"]
+  for side in ["before", "after", "start", "end"] {
+    names.append(["margin-{side}", "padding-{side}"])
+    for part in ["", "-width", "-style", "-color"] { names.push("border-{side}{part}") }
+  }
+
+  names
+}
+
+test "a prefixed side clashes with just its box and its own parts" {
+  names = vendors_names()
+  (a, b) = (each(any_prefixes + [""]), each(any_prefixes + [""]))
+  for short in names {
+    exists = a != "" or not short.contains("-")
+    longer = names.filter(name => name != short and name.size >= short.size)
+    expect longer.filter(name => is_refused(a + short, b + name))
+      == longer.filter(name => exists and b != "" and name.starts_with("{short}-"))
+  }
+}
+
+test "WebKit's own shorthands clash with their parts, which don't clash with each other" {
+  (shorthand, endings) = each(
+    ("mask-box-image", "outset repeat slice source width"),
+    ("text-stroke", "color width"),
+    ("transform-origin", "x y z"),
+  )
+
+  parts = endings.words().map(ending => "{shorthand}-{ending}")
+  for part in parts {
+    expect is_refused("-webkit-{shorthand}", "-webkit-{part}") and not is_refused(shorthand, part)
+    expect parts.filter(other => is_refused("-webkit-{part}", "-webkit-{other}")) == [part]
+  }
+}
+
+test "three properties are refused just if two of them clash, and the message names such a pair" {
+  names = "mask -webkit-mask -o-mask-size all -moz-all direction -o-direction --x".words().list()
+  for a in names {
+    for b in names.filter(name => name != a) {
+      for c in names.filter(name => name != a and name != b) {
+        timeline = parallel([a, b, c].map(name => change("a", name, "0", "1px", 1s)))
+        if is_refused(a, b) or is_refused(a, c) or is_refused(b, c) {
+          expect timeline.tracks() fails :shorthand_clash("a", first, second)
+            and [a, b, c].has(first)
+            and [a, b, c].has(second)
+            and is_refused(first, second)
+        } else {
+          expect timeline.tracks() succeeds
+        }
+      }
+    }
+  }
+}
+
+test is_refused {
+  "all", "-moz-direction"      => true
+  "-moz-all", "-moz-direction" => false
+  "-moz-all", "direction"      => false
+  "-moz-all", "--x"            => false
+  "--mask", "mask-size"        => false
+  "--x-mask", "mask-size"      => false
+  "--x-all", "top"             => false
+}
