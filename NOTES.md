@@ -1,7 +1,7 @@
 # Notes
 
 ## Open questions about the spec
-None.
+- Some prefixed properties set the same thing as a standard one with another name, and are still accepted beside it: `-webkit-margin-start` with `margin-inline` or `margin-inline-start`, `-webkit-border-start-color` with `border-color`, and `-webkit-transform-origin-x` with `transform-origin`. Should such pairs clash too?
 
 ## Rules that must always hold
 1. Each change happens when I said: after the step before it in a sequence, with the others in a parallel group, and one gap later than the last in a stagger. Only a restart between two plays of a repeat ends a change early.
@@ -39,12 +39,14 @@ None.
 - A property that's refused for its capitals or a character beyond ASCII is quoted with my own capitals. One that's only refused for something else, as `Animation-Name` is, is quoted as it would be printed.
 - A selector or a value can't have a comment, a brace outside a string, `</style`, a `;`, `!` or `@` outside all brackets and strings, or an escape outside a string for anything but a digit or punctuation. A selector can't be a list.
 - A URL needs quotes if it has a bracket, a brace, a quote or a backslash.
-- `animation` and the `animation-` properties can't be changed, with or without a vendor's prefix.
+- `animation` and the `animation-` properties can't be changed, with or without `-webkit-`, `-moz-`, `-ms-` or `-o-`.
 - A shorthand and one of its parts are refused on one element even if they change at different times, since every track spans the whole timeline.
-- A shorthand's parts include what it only resets, as `border` does `border-image`. Those of `all` are every property but `direction`, `unicode-bidi` and the custom ones.
+- A shorthand's parts include what it only resets, as `border` does `border-image`. Those of `all` are every property but `direction`, `unicode-bidi`, its own prefixed forms and the custom ones. A prefixed `all` also spares the prefixed forms of those two.
 - A shorthand for every side also clashes with the logical sides, as `margin` does with `margin-inline-start`.
 - A property clashes with its older name, as `gap` does with `grid-gap`.
-- Two properties with the same vendor's prefix clash as they would without it.
+- Two properties that clash without vendors' prefixes also clash when either or both have any prefix. That's any name between two hyphens, such as `-epub-`.
+- `-webkit-mask-box-image`, `-webkit-text-stroke` and `-webkit-transform-origin` clash with their `-webkit-` parts. With any prefixes, so do `border-before`, `border-after`, `border-start` and `border-end` with theirs.
+- `margin`, `padding` and `border` clash with their prefixed `-before`, `-after`, `-start` and `-end` sides, and with those sides' parts.
 - The limits of a repeat or a back and forth apply to a single play too, and come before a refusal to reverse. No other call limits the number of changes.
 - When a step is reversed, a property's previous change is one that starts earlier. So a change with no start value that only has another starting with it is refused as having no start value, and not as an overlap.
 - Only the exact curve (0.75, 0, 0.75, 0.9) is mirrored as ease. So ease written as the curve (0.25, 0.1, 0.25, 1) is printed as `ease` after it's reversed twice.

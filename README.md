@@ -143,7 +143,7 @@ A call fails with a `Problem`, which prints as a message such as
 | `:overlap` | Two changes to the same property of an element overlap. They may touch. |
 | `:two_values_at_once` | A change starts just as another ends, but from a different value. Write `from: none`, or put `pause(1ms)` between them if you want the jump. A restart in a `repeat` needs neither. |
 | `:no_start_value` | A property's first change has `from: none`, in the whole timeline or in a step that's reversed. |
-| `:shorthand_clash` | An element has changes to two properties that set the same thing, such as `margin` and `margin-top`, `gap` and `grid-gap`, or `all` and `opacity`. |
+| `:shorthand_clash` | An element has changes to two properties that set the same thing, such as `margin` and `margin-top`, `-webkit-mask` and `mask-position`, `gap` and `grid-gap`, or `all` and `opacity`. |
 | `:bad_name`, `:bad_selector`, `:bad_property`, `:bad_value` | Some text would break the style sheet, or isn't allowed in a keyframe. |
 | `:duration_not_positive`, `:negative_wait`, `:too_long` | A time is out of range. |
 | `:count_not_positive`, `:too_many_changes` | `repeat` or `back_and_forth` has a count below 1, or would have more than 1,000,000 changes. |
@@ -252,7 +252,7 @@ No test uses a real browser.
   generated characters beyond ASCII.
 - **Which properties clash.** Every pair of a box's sides and corners is compared with a model of the
   writing modes. Other properties are tried against their namesakes, under their older names and
-  with vendors' prefixes. The lists of names were written by hand.
+  with mixed vendors' prefixes. The lists of names were written by hand.
 - **Which problem a refusal reports,** and the place that it names.
 - **By examples alone:** that real names and values are accepted, that the `animation` properties are
   refused, what `all` sets, and the order of tracks, definitions and rules.

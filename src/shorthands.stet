@@ -3,7 +3,6 @@
 // Every track spans the whole timeline, so of two such tracks on one element, a browser would only
 // ever show one. That's so even if their changes are at different times.
 import ./problem { Problem }
-import ./syntax { vendor_prefixes }
 import ./track { Track }
 
 const boxes: List<Text> = ["margin", "padding", "border", "scroll-margin", "scroll-padding"]
@@ -24,8 +23,17 @@ const corners: List<(Text, Text, Text)> = [
 ]
 
 // What each shorthand sets, including what it can only reset, as border does border-image. Some of
-// those are shorthands in turn.
+// those are shorthands in turn. A name only has a prefix here if it needs one to be in the table.
 const shorthands: Map<Text, List<Text>> = known_shorthands()
+
+// In that table, this stands for every vendor's prefix.
+const any_prefix = "-*-"
+
+const prefixed_names: Set<Text> = Set.of(
+  shorthands.entry_list()
+    .flat_map(entry => entry.value + [entry.key])
+    .filter(name => name.starts_with("-"))
+)
 
 // The older names that CSS has kept, each with the property's present name.
 const aliases: Map<Text, Text> = Map.of_pairs([
@@ -41,7 +49,8 @@ const aliases: Map<Text, Text> = Map.of_pairs([
 ])
 
 // The longhands that each shorthand or alias comes down to.
-const expansions: Map<Text, List<Text>> = known_expansions()
+const expansions: Map<Text, List<Text>> =
+  Map.of(shorthands.keys() + aliases.keys(), name => (name, expand(name)))
 
 pub fn refuse_clashes(tracks: [Track]) fails Problem {
   claim succeeds == every a in tracks {
@@ -65,15 +74,16 @@ fn refuse_shared_longhands(tracks: [Track]) fails Problem {
 
   var setters = Map<(Text, Text), Text>()
   for index, track in tracks {
-    parts = longhands(track.property)
+    name = table_name(track.property)
+    parts = longhands(name)
     for count, longhand in parts {
       invariant are_recorded(tracks[..index], setters) and come_from(tracks, setters)
-      invariant every part in parts[..count] {
-        setters.get((track.element, part)) == track.property
-      }
+      invariant every part in parts[..count] { is_recorded(track, part, setters) }
 
       setter = setters.get_or_insert((track.element, longhand), track.property)
-      if setter != track.property { fail :shorthand_clash(track.element, setter, track.property) }
+      if setter != track.property and table_name(setter) != name {
+        fail :shorthand_clash(track.element, setter, track.property)
+      }
     }
   }
 }
@@ -82,50 +92,66 @@ fn refuse_shared_longhands(tracks: [Track]) fails Problem {
 fn refuse_clashes_with_all(tracks: [Track]) fails Problem {
   claim succeeds == every a in tracks {
     every b in tracks {
-      a.element != b.element or a.property != "all" or not is_part_of_all(b.property)
+      a.element != b.element or not sets_as_all(a.property, b.property)
     }
   }
 
   claim succeeds or fails :shorthand_clash(_, _, _)
 
-  var elements = Set<Text>()
+  var setters = Map<Text, Text>()
   for index, track in tracks {
-    invariant every seen in tracks[..index] { seen.property != "all" or elements.has(seen.element) }
-    invariant every element in elements {
-      any seen in tracks { seen.element == element and seen.property == "all" }
+    invariant every seen in tracks[..index] {
+      (not is_all(seen.property) or setters.has(seen.element))
+        and (seen.property != "all" or setters.get(seen.element) == "all")
     }
 
-    if track.property == "all" { elements.add(track.element) }
+    invariant every element, setter in setters {
+      is_all(setter) and any seen in tracks { seen.element == element and seen.property == setter }
+    }
+
+    // The plain form sets all that a prefixed one does, so it's the one to keep.
+    if is_all(track.property) and setters.get(track.element) != "all" {
+      setters[track.element] = track.property
+    }
   }
 
   for track in tracks {
-    if elements.has(track.element) and is_part_of_all(track.property) {
-      fail :shorthand_clash(track.element, "all", track.property)
+    if setters.get(track.element) is some(setter) and sets_as_all(setter, track.property) {
+      fail :shorthand_clash(track.element, setter, track.property)
     }
   }
 }
 
-fn is_part_of_all(property: Str) -> Bool {
-  property is not "all" | "direction" | "unicode-bidi" and not property.starts_with("--")
+// Whether the first property is a form of `all` that sets the second. Plain `all` only spares
+// `direction` and `unicode-bidi` under those very names.
+fn sets_as_all(first: Str, second: Str) -> Bool {
+  name = if first == "all" { second } else { without_prefix(second) }
+  is_all(first)
+    and not is_all(second)
+    and name is not "direction" | "unicode-bidi"
+    and not second.starts_with("--")
 }
 
-fn longhands(property: Str) -> List<Text> {
-  claim result == longhands_of(property)
+fn is_all(property: Str) -> Bool { without_prefix(property) == "all" }
 
-  expansions.get(property) else return [property]
+// A prefix is any vendor's name between two hyphens.
+fn without_prefix(property: Str) -> Str {
+  (vendor, rest) = (property.strip_prefix("-") else return property).cut('-')
+  if vendor.is_empty() { property } else { rest else property }
 }
 
-// A prefix carries over to the longhands. So a prefixed name doesn't clash with the plain one, as
-// people change both for the sake of older browsers.
-fn known_expansions() -> Map<Text, List<Text>> {
-  var known = Map<Text, List<Text>>()
-  for name in shorthands.keys() + aliases.keys() {
-    parts = expand(name)
-    for prefix in vendor_prefixes { known[prefix + name] = parts.map(part => prefix + part) }
-    known[name] = parts
-  }
+// Returns what the table calls a property. Two with one name there don't clash, as people change
+// both a property and its prefixed form for the sake of older browsers.
+fn table_name(property: Str) -> Text {
+  plain = without_prefix(property)
+  if plain == property or prefixed_names.has(property) { return property }
+  if prefixed_names.has(any_prefix + plain) { any_prefix + plain } else { plain }
+}
 
-  known
+fn longhands(name: Str) -> List<Text> {
+  claim result == longhands_of(name)
+
+  expansions.get(name) else return [name]
 }
 
 fn expand(property: Str) -> List<Text> {
@@ -201,7 +227,9 @@ fn known_shorthands() -> Map<Text, List<Text>> {
     ("text-wrap", "mode style"),
     ("transition", "property duration timing-function delay behavior"),
     ("view-timeline", "name axis inset"),
+    ("-webkit-mask-box-image", "source slice width outset repeat"),
     ("-webkit-text-stroke", "width color"),
+    ("-webkit-transform-origin", "x y z"),
   ] {
     known[shorthand] = suffixes.words().map(suffix => "{shorthand}-{suffix}")
   }
@@ -215,6 +243,7 @@ fn known_shorthands() -> Map<Text, List<Text>> {
   font.append(resets.words().map(suffix => "font-{suffix}"))
 
   add_logical_parts(edit known)
+  add_vendors_sides(edit known)
   add_corners(edit known)
   known
 }
@@ -230,6 +259,17 @@ fn add_logical_parts(edit known: Map<Text, List<Text>>) {
     }
 
     add_part(edit known, "contain-intrinsic-size", "contain-intrinsic-{axis}-size")
+  }
+}
+
+// These are what browsers called the logical sides before CSS named them.
+fn add_vendors_sides(edit known: Map<Text, List<Text>>) {
+  for side in ["before", "after", "start", "end"] {
+    for box in ["margin", "padding", "border"] {
+      add_part(edit known, box, "{any_prefix}{box}-{side}")
+    }
+
+    add_prefixed(edit known, "{any_prefix}border-{side}", line_parts)
   }
 }
 
@@ -262,32 +302,37 @@ fn add_prefixed(edit known: Map<Text, List<Text>>, shorthand: Str, suffixes: [Te
 
 // Whether two different properties set the same thing, by the table or because the first is `all`.
 pub spec fn clash(first: Text, second: Text) -> Bool {
-  share_a_longhand(first, second) or (first == "all" and is_part_of_all(second))
+  share_a_longhand(first, second) or sets_as_all(first, second)
 }
 
 spec fn share_a_longhand(first: Text, second: Text) -> Bool {
-  first != second and any longhand in longhands_of(first) { longhands_of(second).has(longhand) }
+  (a, b) = (table_name(first), table_name(second))
+  a != b and any longhand in longhands_of(a) { longhands_of(b).has(longhand) }
 }
 
-spec fn longhands_of(property: Text) -> [Text] {
+spec fn longhands_of(name: Text) -> [Text] {
   opaque
 
-  if expansions.get(property) is some(parts) { parts } else { [property] }
+  if expansions.get(name) is some(parts) { parts } else { [name] }
 }
 
 // Whether each of these tracks is down as the setter of all its longhands.
 spec fn are_recorded(tracks: [Track], setters: Map<(Text, Text), Text>) -> Bool {
   every track in tracks {
-    every part in longhands_of(track.property) {
-      setters.get((track.element, part)) == track.property
-    }
+    every part in longhands_of(table_name(track.property)) { is_recorded(track, part, setters) }
   }
+}
+
+// Another form of a track's property can stand in for it.
+spec fn is_recorded(track: Track, longhand: Text, setters: Map<(Text, Text), Text>) -> Bool {
+  setters.get((track.element, longhand)) is some(setter)
+    and table_name(setter) == table_name(track.property)
 }
 
 // Whether each setter is a track that does set that longhand.
 spec fn come_from(tracks: [Track], setters: Map<(Text, Text), Text>) -> Bool {
   every key, setter in setters {
-    longhands_of(setter).has(key.1)
+    longhands_of(table_name(setter)).has(key.1)
       and any track in tracks { track.element == key.0 and track.property == setter }
   }
 }

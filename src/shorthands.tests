@@ -5,7 +5,7 @@ test "every shorthand comes down to several longhands, each of them once" {
   }
 }
 
-test "a shorthand has as many longhands as CSS gives it, with the logical ones that it covers" {
+test "a shorthand has as many longhands as CSS gives it, with its logical and prefixed sides" {
   for (count, names) in [
     (2, "container flex-flow gap interest-delay position-try scroll-timeline text-box"),
     (2, "inset-block margin-inline padding-block scroll-margin-inline scroll-padding-block"),
@@ -16,14 +16,12 @@ test "a shorthand has as many longhands as CSS gives it, with the logical ones t
     (4, "contain-intrinsic-size grid-area overflow overscroll-behavior text-decoration"),
     (5, "border-image offset transition"),
     (6, "border-block border-inline grid mask-border"),
-    (
-      8,
-      "border-radius border-style corner-shape inset margin padding scroll-margin scroll-padding",
-    ),
+    (8, "border-radius border-style corner-shape inset scroll-margin scroll-padding"),
     (9, "background"),
+    (12, "margin padding"),
     (15, "mask"),
     (19, "font"),
-    (29, "border"),
+    (41, "border"),
   ] {
     for name in names.words() { expect (name, longhands(name).size) == (name, count) }
   }

@@ -5,7 +5,7 @@ import ./containment {
   ends_well, follows_url, is_one_word, is_quoted, stays_in_place, string_ends_well, url_ends_well,
 }
 
-pub const vendor_prefixes: List<Text> = ["-webkit-", "-moz-", "-ms-", "-o-"]
+const vendor_prefixes: List<Text> = ["-webkit-", "-moz-", "-ms-", "-o-"]
 
 const quotes = ascii_set("\"'")
 const line_breaks = ascii_set("\n\r\x0c")
