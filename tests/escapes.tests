@@ -29,3 +29,51 @@ test "an escape can't hide a list or a URL, or be left open" {
     expect printed_value(value) fails :bad_value(_)
   }
 }
+
+// Returns each way to escape a character. The escape has ended, whatever follows it.
+fn escapes_of(c: Char) -> List<Text> {
+  var found = List<Text>()
+  if c.to_digit(16) is none and c is not '\n' | '\r' | '\x0c' { found.push("\\{c}") }
+
+  for width in 1..=6 {
+    digits = Int(c).hex(width)
+    if digits.size > width { continue }
+
+    for ending in ["", " ", "\t", "\r\n"] {
+      if ending == "" and width < 6 { continue }
+
+      found.append(["\\{digits}{ending}", "\\{digits.upper_ascii()}{ending}"])
+    }
+  }
+
+  found
+}
+
+fn try_escapes_of(c: Char) {
+  for escape in escapes_of(c) {
+    for text in ["a{escape}1", "b(a{escape})"] {
+      if c is 'a'..='z' | 'A'..='Z' {
+        expect printed_selector(text) fails :bad_selector(_)
+        expect printed_value(text) fails :bad_value(_)
+      } else {
+        expect printed_selector(text) == text and printed_value(text) == text
+      }
+    }
+
+    if not escape.has('\n') { expect printed_value("'{escape}'") == "'{escape}'" }
+  }
+}
+
+test "outside a string, an escape is refused just if it stands for an ASCII letter" {
+  for code in 0..=255 { try_escapes_of(Char(u8(code))) }
+}
+
+test "a character isn't taken for a letter whose digits it starts or ends with" (
+  byte: u8,
+  digit: u8,
+) {
+  (low, extra) = (u32(byte), u32(digit % 16))
+  for code in [low * 16 + extra, low * 256 + extra, extra * 256 + low, extra * 65_536 + low] {
+    if Char.of(code) is some(c) { try_escapes_of(c) }
+  }
+}
