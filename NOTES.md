@@ -37,7 +37,8 @@
 - A definition is one `@keyframes` rule for one property. They're numbered in the order that they're first needed, and each element has a rule of its own that lists them.
 - Spaces around a selector, a property or a value are dropped. Values are compared as text, so `0` isn't `0px`.
 - A property that's refused for its capitals or a character beyond ASCII is quoted with my own capitals. One that's only refused for something else, as `Animation-Name` is, is quoted as it would be printed.
-- A selector or a value can't have a comment, a brace outside a string, `</style`, a `;`, `!` or `@` outside all brackets and strings, or an escape outside a string for anything but a digit or punctuation. A selector can't be a list.
+- A selector or a value can't have a comment, a brace outside a string, `</style`, or a `;`, `!` or `@` outside all brackets and strings. A selector can't be a list.
+- The spaces around a text are dropped before its escapes are read. So one that ends with a backslash and a space is refused, and has to end with `\20` instead.
 - A URL needs quotes if it has a bracket, a brace, a quote or a backslash.
 - `animation` and the `animation-` properties can't be changed, with or without `-webkit-`, `-moz-`, `-ms-` or `-o-`.
 - A shorthand and one of its parts are refused on one element even if they change at different times, since every track spans the whole timeline.

@@ -68,6 +68,10 @@ A property's case is ignored, but it's refused if it has a capital directly afte
 `backgroundColor` does, or any character beyond ASCII. None of that applies to a custom property,
 such as `--myColor`.
 
+A selector or a value can have escapes, in hex or not, as `.grid-cols-\[1fr\2c 2fr\]` does. Outside a
+string, one that stands for an ASCII letter is refused, since it could disguise `url(`. So is a
+backslash at the very end, or in a URL without quotes.
+
 ## Reversing and repeating
 
 ```stet

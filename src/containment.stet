@@ -28,8 +28,8 @@ pub spec fn ends_well(text: [u8], at: Int, closers: [u8]) -> Bool {
     ';' | '!' | '@' => not closers.is_empty() and ends_well(text, at + 1, closers)
     '/' => text.get(at + 1) != '*' and ends_well(text, at + 1, closers)
     '"' | '\'' => string_ends_well(text, at + 1, byte, closers)
-    '\\' => text.get(at + 1) is some(next)
-      and not may_escape_url(next)
+    '\\' => at + 1 < text.size
+      and not is_letter_of_url(escaped_code(text, at + 1))
       and ends_well(text, at + 2, closers)
     '[' => ends_well(text, at + 1, closers + [']'])
 
@@ -78,8 +78,16 @@ pub spec fn is_quoted(text: [u8], at: Int) -> Bool {
   byte is '"' | '\'' or (byte is ' ' | '\t' | '\n' | '\r' | '\x0c' and is_quoted(text, at + 1))
 }
 
-// Whether an escape that starts with this byte could be a letter of "url", as `\75` and `\0055`
-// are.
-spec fn may_escape_url(byte: u8) -> Bool {
-  byte is 'u' | 'U' | 'r' | 'R' | 'l' | 'L' | '0' | '4'..='7'
+// The code point that an escape stands for, given where it goes on from its backslash.
+spec fn escaped_code(text: [u8], start: Int) -> Int {
+  require 0 <= start < text.size
+
+  six = text[start..min(start + 6, text.size)]
+  count = six.find_where(byte => byte is not '0'..='9' | 'a'..='f' | 'A'..='F') else six.size
+  if count == 0 { Int(text[start]) } else { value_of_digits(text[start..start + count], 16) }
+}
+
+// A browser reads `\75rl(` as the start of a URL, but `follows_url` doesn't.
+spec fn is_letter_of_url(code: Int) -> Bool {
+  0 <= code < 128 and u8(code) is 'u' | 'U' | 'r' | 'R' | 'l' | 'L'
 }

@@ -138,32 +138,42 @@ fn token_end(text: [u8], at: Int) -> Int? {
   if quotes.has(text[at]) { return string_end(text, at) }
 
   if text[at] == '\\' {
-    // An escaped letter could disguise "url(". The escapes of digits, which all start with a 3, and
-    // those of punctuation are needed for classes such as `.\32xl\:wide`.
-    escaped = try text.get(at + 1)
-    return if escaped == '3' or not (escaped.is_letter() or escaped.is_digit()) {
-      escape_end(text, at)
-    } else {
-      none
-    }
+    // An escaped letter could disguise "url(". Other escapes are needed for classes such as
+    // `.\32xl\:wide`.
+    if at + 1 == text.size or escapes_a_letter(text, at) { return none }
+    return escape_end(text, at)
   }
 
   at + 1
 }
 
-// After its backslash, an escape has one byte, or else up to six hex digits and maybe one space.
+fn escapes_a_letter(text: [u8], at: Int) -> Bool {
+  require 0 <= at < text.size - 1
+
+  code = text[at + 1..hex_end(text, at + 1)].parse_digits(16) else Int(text[at + 1])
+  u8.of(code) is some(byte) and byte.is_letter()
+}
+
+// After its backslash, an escape has one byte, or else hex digits and maybe one space.
 fn escape_end(text: [u8], at: Int) -> Int {
   require 0 <= at < text.size - 1
 
   claim at + 2 <= result <= text.size
   claim every byte in text[at + 2..result] { hex_digits.has(byte) or css_spaces.has(byte) }
 
-  end = text[..min(at + 7, text.size)].skip(at + 1, hex_digits)
+  end = hex_end(text, at + 1)
   if end == at + 1 { return at + 2 }
 
   // A browser reads CR LF as one space.
   if text[end..].starts_with("\r\n") { return end + 2 }
   if text.get(end) is some(next) and css_spaces.has(next) { end + 1 } else { end }
+}
+
+// An escape has at most six digits.
+fn hex_end(text: [u8], start: Int) -> Int {
+  require 0 <= start <= text.size
+
+  text[..min(start + 6, text.size)].skip(start, hex_digits)
 }
 
 fn opens_bare_url(text: [u8], at: Int) -> Bool {

@@ -41,6 +41,8 @@ const fragments: List<Text> = [
   `u\rl(`,
   `ur\6c(`,
   `\3`,
+  `\22 `,
+  `\00007d`,
   "<!--",
   "-->",
   "</",
@@ -127,6 +129,7 @@ const enclosures: List<(Text, Text)> = [
   ("curl(", ")"),
   (`\75 rl(a`, ")"),
   (`\3url(`, ")"),
+  (`\20 url(`, `\29`),
   (`\url(a`, ")"),
   ("/*", "*/"),
 ]

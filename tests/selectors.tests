@@ -70,6 +70,8 @@ const compounds: List<Text> = [
   `.\é`,
   `#\31 a`,
   `#\31 `,
+  `.a\3e b`,
+  `.a\00002Bb`,
 ]
 
 fn white_space(edit rng: random.Rng, least: Int) -> Text {
