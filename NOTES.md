@@ -39,7 +39,7 @@
 - A property that's refused for its capitals or a character beyond ASCII is quoted with my own capitals. One that's only refused for something else, as `Animation-Name` is, is quoted as it would be printed.
 - A selector or a value can't have a comment, a brace outside a string, `</style`, or a `;`, `!` or `@` outside all brackets and strings. A selector can't be a list.
 - The spaces around a text are dropped before its escapes are read. So one that ends with a backslash and a space is refused, and has to end with `\20` instead.
-- A URL needs quotes if it has a bracket, a brace, a quote or a backslash.
+- A URL needs quotes if it has a bracket, a brace, a quote, a backslash or `/*`.
 - `animation` and the `animation-` properties can't be changed, with or without `-webkit-`, `-moz-`, `-ms-` or `-o-`.
 - A shorthand and one of its parts are refused on one element even if they change at different times, since every track spans the whole timeline.
 - A shorthand's parts include what it only resets, as `border` does `border-image`. Those of `all` are every property but `direction`, `unicode-bidi`, its own prefixed forms and the custom ones. A prefixed `all` also spares the prefixed forms of those two.

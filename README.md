@@ -157,6 +157,8 @@ A call fails with a `Problem`, which prints as a message such as
 
 - Each timeline on a page needs its own name, and an element can only play one timeline at a time.
 - Always use the same selector for an element. If two match it, a browser plays only one's tracks.
+- A malformed selector, such as `#1` or `a >`, isn't noticed. A browser ignores that element's rule.
+- It can't tell `/*` in a URL from a comment, so such a URL needs quotes, as in `url("a/*/b.png")`.
 - It doesn't know whether a property exists or takes your values. Its table of shorthands and older
   names may lack some.
 - It accepts two properties that are only the same on some pages, such as `margin-inline-start` and
@@ -265,3 +267,24 @@ No test uses a real browser.
 
 The numbers in an easing and in `:times(n)`. One that's out of range, such as a curve's x outside 0
 to 1 or a count below 1, is a panic.
+
+So check a computed number first, with `StepCount.of`, `PlayCount.of`, `CurveX.of` or `CurveY.of`. Each
+returns none if the number is out of range, which for a curve's y means that it isn't finite.
+
+```stet
+import design/keyframes { CurveX, CurveY, Easing, PlayCount, StepCount, change }
+
+type BadSetting = no_letters | no_plays | bad_curve
+
+fn typewriter(letters: Int, plays: Int) -> Text {
+  steps = StepCount.of(letters) else fail BadSetting.no_letters
+  times = PlayCount.of(plays) else fail BadSetting.no_plays
+  change("#line", "width", "0", "{letters}ch", 2s, :steps(steps)).css("typing", :times(times))
+}
+
+fn overshoot(x: F64, y: F64) -> Easing {
+  x1 = CurveX.of(x) else fail BadSetting.bad_curve
+  y1 = CurveY.of(y) else fail BadSetting.bad_curve
+  :cubic_bezier(x1, y1, 0.64, 1.0)
+}
+```

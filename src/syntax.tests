@@ -8,6 +8,7 @@ test "real values are accepted" {
       `"Hi; {there}! /* \" @ café"`,
       "url(data:image/png;base64,AA==)",
       `url( "data:image/svg+xml,<svg a='(b'></svg>" )`,
+      `url("a/*/b.png")`,
       "if(media(print): 0; else: 1)",
     )
   )
@@ -33,6 +34,7 @@ test "a value that could reach outside its declaration is refused" {
       `"</STYLE>"`,
       "url(a",
       "url(",
+      "url(a/*/b.png)",
     )
   )
 }
