@@ -303,12 +303,6 @@ pub proof fn no_stop_strays_from_its_time(text: [u8], time: Duration, scale: Sca
       is_within_8ms(numerator(number), 100 * denominator(number), time.micros(), total)
     }
   } by {
-    prove is_within_8ms(
-      rounded(time.micros(), total, decimals),
-      100 * 10.power(decimals),
-      time.micros(),
-      total,
-    )
     equal_fractions_are_as_near(
       numerator(number),
       100 * denominator(number),
@@ -336,6 +330,13 @@ pub proof fn a_full_percentage_keeps_its_microsecond(text: [u8], time: Duration,
       is_near(numerator(number), 100 * denominator(number), time.micros(), total)
     }
   } by {
+    // Rounding moves a time by at most half a part, and no part is longer than a microsecond.
+    prove is_near(
+      rounded(time.micros(), total, decimals),
+      100 * 10.power(decimals),
+      time.micros(),
+      total,
+    )
     equal_fractions_are_as_near(
       numerator(number),
       100 * denominator(number),
