@@ -2,6 +2,7 @@
 
 ## Open questions about the spec
 - Some prefixed properties set the same thing as a standard one with another name, and are still accepted beside it: `-webkit-margin-start` with `margin-inline` or `margin-inline-start`, `-webkit-border-start-color` with `border-color`, and `-webkit-transform-origin-x` with `transform-origin`. Should such pairs clash too?
+- By CSS's grammar, `.-->a` is malformed, since `-->` is one token there. It's respaced like any other selector, to `.-- > a`, which does match the children of the class `--`. I took rule 13 to be about well-formed selectors. Would you rather that it was left as it's written?
 
 ## Rules that must always hold
 1. Each change happens when I said: after the step before it in a sequence, with the others in a parallel group, and one gap later than the last in a stagger. Only a restart between two plays of a repeat ends a change early.
