@@ -1,9 +1,5 @@
 # Notes
 
-## Open questions about the spec
-- Some prefixed properties set the same thing as a standard one with another name, and are still accepted beside it: `-webkit-margin-start` with `margin-inline` or `margin-inline-start`, `-webkit-border-start-color` with `border-color`, and `-webkit-transform-origin-x` with `transform-origin`. Should such pairs clash too?
-- By CSS's grammar, `.-->a` is malformed, since `-->` is one token there. It's respaced like any other selector, to `.-- > a`, which does match the children of the class `--`. I took rule 13 to be about well-formed selectors. Would you rather that it was left as it's written?
-
 ## Rules that must always hold
 1. Each change happens when I said: after the step before it in a sequence, with the others in a parallel group, and one gap later than the last in a stagger. Only a restart between two plays of a repeat ends a change early.
 2. Two changes to the same property of an element never overlap.
@@ -17,7 +13,7 @@
 10. A step that has an overlap, a clash or two values at once is still refused after it's reversed, repeated or played back and forth, at the latest when its tracks or style sheet are asked for.
 11. Asking for decimals changes nothing in a sheet's text but the percentages of its stops.
 12. Stops at the same time get the same percentage throughout a sheet.
-13. A selector as it's printed matches exactly the elements that mine does.
+13. A well-formed selector as it's printed matches exactly the elements that mine does.
 14. No stop is printed more than 8 ms from its time.
 
 ## Other rules

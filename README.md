@@ -163,6 +163,9 @@ A call fails with a `Problem`, which prints as a message such as
   names may lack some.
 - It accepts two properties that are only the same on some pages, such as `margin-inline-start` and
   `margin-left`, and a property beside its prefixed form. One of them may hide the other.
+- It accepts some prefixed properties beside a standard one that sets the same thing under another
+  name, such as `-webkit-margin-start` with `margin-inline`, `-webkit-border-start-color` with
+  `border-color`, and `-webkit-transform-origin-x` with `transform-origin`.
 - A browser may round percentages, and so merge stops that are under a ten-millionth of the timeline
   apart.
 - The text is for a CSS file or HTML's `<style>`. A value can have markup in it, so escape the text
