@@ -1,10 +1,7 @@
 // Asking for fewer decimals in a sheet's percentages.
 import keyframes { Problem, Timeline, change, parallel, pause, repeat, sequence, stagger }
 import ./parser
-
-fn fade(from: Str?, to: Str, duration: Duration, element: Str = "#a") -> Timeline {
-  change(element, "opacity", from, to, duration, :linear)
-}
+import ./steps { fade, spin }
 
 fn fade_and_wait(duration: Duration, wait: Duration) -> Timeline {
   sequence([fade("0", "1", duration), pause(wait)])
@@ -13,8 +10,6 @@ fn fade_and_wait(duration: Duration, wait: Duration) -> Timeline {
 fn thirds() -> Timeline {
   sequence([fade("0", "1", 100ms), fade("1", "0.5", 100ms), fade("0.5", "1", 100ms)])
 }
-
-fn spin() -> Timeline { change("#a", "rotate", "0deg", "360deg", 1s, :linear) }
 
 // Returns each definition's percentages, such as "0% 40% 100%".
 fn percentages(css: Str) -> List<Text> {

@@ -4,10 +4,7 @@ import keyframes {
   stagger,
 }
 import ./parser
-
-fn fade(from: Str?, to: Str, easing: Easing = :linear) -> Timeline {
-  change("#a", "opacity", from, to, 100ms, easing)
-}
+import ./steps { fade, spin }
 
 fn describe(timeline: Timeline) -> List<Text> {
   timeline.changes.map(placed => {
@@ -54,7 +51,8 @@ test "a step's reverse can follow it at once" {
 }
 
 test "reversing keeps the pauses, and takes a missing start value from the previous change" {
-  step = sequence([fade("0", "1", :steps(4)), pause(100ms), fade(none, "0.5"), pause(200ms)])
+  step =
+    sequence([fade("0", "1", easing: :steps(4)), pause(100ms), fade(none, "0.5"), pause(200ms)])
   expect stops(reverse(step))
     == ["0% 0.5", "40% 0.5 linear", "60% 1", "80% 1 steps(4, start)", "100% 0"]
 }
@@ -142,7 +140,12 @@ test "during each change, a reversed step shows what the original does at the mi
     :early_steps(5),
   )
 
-  step = sequence([fade("2", "7", easing), pause(30ms), fade(none, "-1", easing), pause(50ms)])
+  step = sequence([
+    fade("2", "7", easing: easing),
+    pause(30ms),
+    fade(none, "-1", easing: easing),
+    pause(50ms),
+  ])
   for placed in step.changes {
     for ms in 0..100 {
       time = placed.start + ms * 1ms + 500us  // No jump falls on one of these.
@@ -158,10 +161,6 @@ test "reversing hides no flaw" {
   expect reverse(sequence([fade("0", "1"), fade("0", "1")])).tracks() fails :two_values_at_once(_)
   expect reverse(parallel([fade("0", "1"), change("#a", "all", "unset", "revert", 1s)]))
     .tracks() fails :shorthand_clash("#a", _, _)
-}
-
-fn spin(duration: Duration = 1s) -> Timeline {
-  change("#a", "rotate", "0deg", "360deg", duration, :linear)
 }
 
 fn spin_and_fade() -> Timeline {
@@ -282,7 +281,8 @@ test "back and forth alternates, and shares a definition with the same plays wri
 }
 
 test "back and forth shortens nothing, and its forward plays are the step's own" {
-  step = sequence([fade("0", "1", :cubic_bezier(1.0 / 3.0, 0.0, 1.0, 1.0)), fade(none, "2")])
+  step =
+    sequence([fade("0", "1", easing: :cubic_bezier(1.0 / 3.0, 0.0, 1.0, 1.0)), fade(none, "2")])
   expect back_and_forth(step, 4) == sequence([step, reverse(step), step, reverse(step)])
   expect back_and_forth(step, 4).css("x") succeeds
 }

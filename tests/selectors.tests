@@ -1,9 +1,8 @@
 // Selectors that differ only in their spacing name one element.
-import keyframes { Place, Timeline, change, parallel, sequence }
+import keyframes { Place, change, parallel, sequence }
 import random
 import ./parser
-
-fn move(selector: Str) -> Timeline { change(selector, "top", "0", "1px", 1s, :linear) }
+import ./steps { move }
 
 fn printed(selector: Str) -> Text { parser.rules(move(selector).css("x"))[1].prelude }
 
