@@ -1,6 +1,6 @@
 // Asking for fewer decimals in a sheet's percentages.
 import keyframes { Problem, Timeline, change, parallel, pause, repeat, sequence, stagger }
-import ./parser
+import ./printed { element_rules, percentages }
 import ./steps { fade, spin }
 
 fn fade_and_wait(duration: Duration, wait: Duration) -> Timeline {
@@ -9,12 +9,6 @@ fn fade_and_wait(duration: Duration, wait: Duration) -> Timeline {
 
 fn thirds() -> Timeline {
   sequence([fade("0", "1", 100ms), fade("1", "0.5", 100ms), fade("0.5", "1", 100ms)])
-}
-
-// Returns each definition's percentages, such as "0% 40% 100%".
-fn percentages(css: Str) -> List<Text> {
-  definitions = parser.rules(css).filter(rule => rule.is_at_rule)
-  definitions.map(rule => parser.rules(rule.body).map(keyframe => keyframe.prelude).join(" "))
 }
 
 test "percentages have the decimals that were asked for" {
@@ -46,10 +40,10 @@ test "a shortened sheet still shares definitions, and can repeat" {
   css = sequence([fade("0", "1", 400ms, "#title"), parallel(slides)])
     .css("x", :forever, decimals: 1)
   expect percentages(css) == ["0% 44.4% 100%", "0% 44.4% 100%"]
-  expect parser.rules(css)[2..].map(rule => "{rule.prelude} {rule.body.trim()}") == [
-    "#title animation: x-1 900ms infinite both;",
-    "#a animation: x-2 900ms infinite both;",
-    "#b animation: x-2 900ms infinite both;",
+  expect element_rules(css) == [
+    "#title x-1 900ms infinite both",
+    "#a x-2 900ms infinite both",
+    "#b x-2 900ms infinite both",
   ]
 }
 

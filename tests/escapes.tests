@@ -1,32 +1,23 @@
 // Which escapes a selector or a value can have.
-import keyframes { change }
-import ./parser
-
-fn printed_selector(selector: Str) -> Text {
-  parser.rules(change(selector, "top", "0", "1px", 1s, :linear).css("x"))[1].prelude
-}
-
-fn printed_value(value: Str) -> Text {
-  definition = parser.rules(change("#a", "top", value, value, 1s, :linear).css("x"))[0]
-  parser.declarations(parser.rules(definition.body)[0].body)[0].value
-}
+import ./printed { first_keyframe, selector_of }
+import ./steps { move }
 
 test "punctuation, digits and letters beyond ASCII can be escaped in hex" {
   selector = each(`.grid-cols-\[1fr\2c 2fr\]`, `.w-1\2f 2`, `#\000031`, `.caf\e9`)
-  expect printed_selector(selector) == selector
-  expect printed_value(`A\26 B`) == `A\26 B`
+  expect selector_of(move(selector)) == selector
+  expect first_keyframe(move(from: `A\26 B`, to: `A\26 B`)).value == `A\26 B`
 }
 
 test "a hex escape ends after six digits and one space" {
-  expect printed_selector(`#\0000312  a`) == `#\0000312 a`
-  expect printed_selector(`#\000031  a`) == `#\000031  a`
-  expect printed_selector(`#\000031>a`) == `#\000031  > a`
+  expect selector_of(move(`#\0000312  a`)) == `#\0000312 a`
+  expect selector_of(move(`#\000031  a`)) == `#\000031  a`
+  expect selector_of(move(`#\000031>a`)) == `#\000031  > a`
 }
 
 test "an escape can't hide a list or a URL, or be left open" {
-  expect printed_selector(each(`.a\2c ,b`, `.a\`, `.a\ `)) fails :bad_selector(_)
+  expect move(each(`.a\2c ,b`, `.a\`, `.a\ `)) fails :bad_selector(_)
   for value in [`\75rl(a)`, `\000055rl(a)`, `\url(a)`, `url(a\2c b)`, `a\`] {
-    expect printed_value(value) fails :bad_value(_)
+    expect move(from: value, to: value) fails :bad_value(_)
   }
 }
 
@@ -53,14 +44,18 @@ fn try_escapes_of(c: Char) {
   for escape in escapes_of(c) {
     for text in ["a{escape}1", "b(a{escape})"] {
       if c is 'a'..='z' | 'A'..='Z' {
-        expect printed_selector(text) fails :bad_selector(_)
-        expect printed_value(text) fails :bad_value(_)
+        expect move(text) fails :bad_selector(_)
+        expect move(from: text, to: text) fails :bad_value(_)
       } else {
-        expect printed_selector(text) == text and printed_value(text) == text
+        expect selector_of(move(text)) == text
+        expect first_keyframe(move(from: text, to: text)).value == text
       }
     }
 
-    if not escape.has('\n') { expect printed_value("'{escape}'") == "'{escape}'" }
+    quoted = "'{escape}'"
+    if not escape.has('\n') {
+      expect first_keyframe(move(from: quoted, to: quoted)).value == quoted
+    }
   }
 }
 

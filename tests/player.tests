@@ -1,6 +1,7 @@
 // Reads a style sheet back, and says what a browser would show. It uses nothing of the package's.
 import decimal
-import ./parser { Rule }
+import ./parser
+import ./printed { PrintedSheet }
 
 // What a property does from one time to another.
 pub type Motion = still(Text) | moving(Segment)
@@ -18,19 +19,19 @@ pub type Sheet { definitions: Map<Text, List<Keyframe>>, rules: Map<Text, List<A
 
 pub fn Sheet.new(css: Str) -> Sheet {
   var sheet = Sheet { definitions: Map(), rules: Map() }
-  for rule in parser.rules(css) {
-    if rule.prelude.strip_prefix("@keyframes ") is some(name) {
-      keyframes = parser.rules(rule.body).map(inner => read_keyframe(inner))
-      expect keyframes[0].percent == 0 and keyframes[keyframes.size - 1].percent == hundred_percent
-      expect keyframes.all(keyframe => keyframe.property == keyframes[0].property)
-      for i in 1..keyframes.size { expect keyframes[i - 1].percent < keyframes[i].percent }
-      expect not sheet.definitions.any((other, its) => other == name or its == keyframes)
-      sheet.definitions[name] = keyframes
-    } else {
-      [only] = parser.declarations(rule.body) else panic("not one declaration")
-      expect only.property == "animation" and not sheet.rules.has(rule.prelude)
-      sheet.rules[rule.prelude] = parser.split(only.value, ',').map(item => read_animation(item))
-    }
+  PrintedSheet { definitions, rules } = PrintedSheet.new(css)
+  for definition in definitions {
+    keyframes = definition.keyframes.map(keyframe => read_keyframe(keyframe))
+    expect keyframes[0].percent == 0 and keyframes[keyframes.size - 1].percent == hundred_percent
+    expect keyframes.all(keyframe => keyframe.property == keyframes[0].property)
+    for i in 1..keyframes.size { expect keyframes[i - 1].percent < keyframes[i].percent }
+    expect not sheet.definitions.any((other, its) => other == definition.name or its == keyframes)
+    sheet.definitions[definition.name] = keyframes
+  }
+
+  for rule in rules {
+    expect not sheet.rules.has(rule.selector)
+    sheet.rules[rule.selector] = parser.split(rule.animation, ',').map(item => read_animation(item))
   }
 
   played = sheet.rules.values().flat_map(list => list.map(animation => animation.name))
@@ -38,16 +39,9 @@ pub fn Sheet.new(css: Str) -> Sheet {
   sheet
 }
 
-fn read_keyframe(rule: Rule) -> Keyframe {
-  declarations = parser.declarations(rule.body)
-  easing: Text? = match declarations {
-    [_] => none
-    [_, second] if second.property == "animation-timing-function" => second.value
-    else => panic("not a keyframe")
-  }
-
-  percent = read_number(rule.prelude, "%", places) else panic("not a percentage")
-  Keyframe { percent, property: declarations[0].property, value: declarations[0].value, easing }
+fn read_keyframe(keyframe: printed.Keyframe) -> Keyframe {
+  percent = read_number(keyframe.percentage, "%", places) else panic("not a percentage")
+  Keyframe { percent, property: keyframe.property, value: keyframe.value, easing: keyframe.easing }
 }
 
 fn read_animation(item: Str) -> Animation {

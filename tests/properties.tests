@@ -1,27 +1,22 @@
 // How a property's name can be spelled.
-import keyframes { change }
-import ./parser
-
-fn printed(property: Str) -> Text {
-  definition = parser.rules(change("#a", property, "0", "1px", 1s, :linear).css("x"))[0]
-  parser.declarations(parser.rules(definition.body)[0].body)[0].property
-}
+import ./printed { first_keyframe }
+import ./steps { move }
 
 test "a name from JavaScript, or with a character beyond ASCII, is refused as it was spelled" {
   name = each("backgroundColor", "zIndex", "animationName", "opacity\u{a0}", "OPACITY\u{a0}")
-  expect printed(" {name} ") fails :bad_property(given) and given == name
+  expect move(property: " {name} ") fails :bad_property(given) and given == name
 }
 
-test printed {
-  "OPACITY"          => "opacity"
-  "Background-Color" => "background-color"
-  "--myColor"        => "--myColor"
-  "--é"              => "--é"
+test "a name is printed in lower case, unless it's a custom one" {
+  expect first_keyframe(move(property: "OPACITY")).property == "opacity"
+  expect first_keyframe(move(property: "Background-Color")).property == "background-color"
+  expect first_keyframe(move(property: "--myColor")).property == "--myColor"
+  expect first_keyframe(move(property: "--é")).property == "--é"
 }
 
-test "a misspelled property is reported after a bad selector, and before a bad value" {
-  expect change("a, b", "zIndex", "0", "1", 1s) fails :bad_selector(_)
-  expect change("a", "zIndex", "0;", "1", 1s) fails :bad_property(_)
+test "a property in camel case is reported after a bad selector, and before a bad value" {
+  expect move("a, b", "zIndex") fails :bad_selector(_)
+  expect move("a", "zIndex", from: "0;") fails :bad_property(_)
 }
 
 // Returns a name with each mix of capitals and small letters.
@@ -40,12 +35,12 @@ test "a name's case is ignored just if each of its words has its capitals first"
     // In ASCII, capitals sort before small letters.
     words = spelling.split_in(ascii_set("-2"))
     if words.all(word => word.bytes.map(byte => byte >= 'a').is_sorted()) {
-      expect printed(spelling) == name
+      expect first_keyframe(move(property: spelling)).property == name
     } else {
-      expect printed(spelling) fails :bad_property(given) and given == spelling
+      expect move(property: spelling) fails :bad_property(given) and given == spelling
     }
 
-    expect printed("--{spelling}") == "--{spelling}"
+    expect first_keyframe(move(property: "--{spelling}")).property == "--{spelling}"
   }
 }
 
@@ -53,6 +48,6 @@ test "only a custom property can have a character beyond ASCII" (offset: u16, pl
   c = Char.of(128 + u32(offset)) else '😀'
   var name = "Opacity"
   name.insert(place % 8, "{c}")
-  expect printed(name) fails :bad_property(given) and given == name
-  expect printed("--{name}") == "--{name}"
+  expect move(property: name) fails :bad_property(given) and given == name
+  expect first_keyframe(move(property: "--{name}")).property == "--{name}"
 }

@@ -3,22 +3,13 @@ import keyframes {
   Easing, Place, Timeline, back_and_forth, change, parallel, pause, repeat, reverse, sequence,
   stagger,
 }
-import ./parser
+import ./printed { stops }
 import ./steps { fade, spin }
 
 fn describe(timeline: Timeline) -> List<Text> {
   timeline.changes.map(placed => {
     values = "{placed.from else "none"} to {placed.to}"
     "{placed.element} {placed.start}-{placed.end} {values} {placed.easing.css()}"
-  })
-}
-
-// Returns one definition's stops as they're printed, such as "40% 0.5 linear".
-fn stops(timeline: Timeline, definition: Int = 0) -> List<Text> {
-  css = timeline.css("x")
-  parser.rules(parser.rules(css)[definition].body).map(keyframe => {
-    values = parser.declarations(keyframe.body).map(declaration => declaration.value)
-    "{keyframe.prelude} {values.join(" ")}"
   })
 }
 
@@ -170,9 +161,9 @@ fn spin_and_fade() -> Timeline {
 test "a change ends 0.1ms early if the next play restarts its property, and no other does" {
   twice = repeat(spin_and_fade(), 2)
   expect twice.duration == 2s
-  expect stops(twice, 0)
+  expect stops(twice, "x-1")
     == ["0% 0deg linear", "49.995% 360deg step-end", "50% 0deg linear", "100% 360deg"]
-  expect stops(twice, 1) == ["0% 0 linear", "30% 1 step-end", "50% 0 linear", "80% 1", "100% 1"]
+  expect stops(twice, "x-2") == ["0% 0 linear", "30% 1 step-end", "50% 0 linear", "80% 1", "100% 1"]
 }
 
 test "a gap comes between plays, and leaves each of them whole" {

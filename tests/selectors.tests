@@ -2,9 +2,8 @@
 import keyframes { Place, change, parallel, sequence }
 import random
 import ./parser
+import ./printed { element_rules, selector_of }
 import ./steps { move }
-
-fn printed(selector: Str) -> Text { parser.rules(move(selector).css("x"))[1].prelude }
 
 test "a selector's spacing doesn't hide an overlap" {
   timeline = parallel([move("ul>li"), move("ul > li")])
@@ -14,14 +13,13 @@ test "a selector's spacing doesn't hide an overlap" {
 test "two spacings of a selector share one rule" {
   timeline = sequence([change("ul>li", "opacity", "0", "1", 1s, :linear), move("ul   >li")])
   expect timeline.tracks().map(track => track.element) == ["ul > li", "ul > li"]
-  expect parser.rules(timeline.css("x"))[2..].map(rule => "{rule.prelude} {rule.body.trim()}")
-    == ["ul > li animation: x-1 2000ms both, x-2 2000ms both;"]
+  expect element_rules(timeline.css("x")) == ["ul > li x-1 2000ms both, x-2 2000ms both"]
 }
 
-test printed {
-  "h1+p~a" => "h1 + p ~ a"
-  "ul\tli" => "ul li"
-  ">a>>b+" => "> a > > b +"
+test "a run of white space becomes one space, and a combinator gets one beside each neighbor" {
+  expect selector_of(move("h1+p~a")) == "h1 + p ~ a"
+  expect selector_of(move("ul\tli")) == "ul li"
+  expect selector_of(move(">a>>b+")) == "> a > > b +"
 }
 
 test "brackets, strings and escapes are printed as they're written" {
@@ -36,11 +34,11 @@ test "brackets, strings and escapes are printed as they're written" {
     "#\\31\r\na",
   )
 
-  expect printed(selector) == selector
+  expect selector_of(move(selector)) == selector
 }
 
 test "the space that ends a hex escape isn't the one before a combinator" {
-  expect printed(each(`#\31>a`, `#\31 >a`, `#\31 > a`, `#\31   > a`)) == `#\31  > a`
+  expect selector_of(move(each(`#\31>a`, `#\31 >a`, `#\31 > a`, `#\31   > a`))) == `#\31  > a`
 }
 
 test "any other difference makes two elements" {
@@ -98,7 +96,7 @@ test "every spacing of a selector has the same spelling" (seed: u32) {
 
   given.add(white_space(edit rng, 0))
   spelling: Text = parts.join(" ").trim()
-  expect printed(given) == spelling
+  expect selector_of(move(given)) == spelling
   expect parallel([move(given), move(spelling)]).tracks() fails :overlap(place)
     and place.element == spelling
 }
