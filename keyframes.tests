@@ -199,68 +199,3 @@ test "a timeline with no changes needs no CSS" { expect pause(each(0s, 1s)).css(
 test "an animation's name is an identifier" {
   expect fade_in("a", 1s).css(each("", "1st", "my intro", "x;")) fails :bad_name(_)
 }
-
-fn grow(element: Str, property: Str) -> Timeline { change(element, property, "0", "1em", 1s) }
-
-test "a shorthand can't share an element with anything else that sets one of its parts" {
-  for (first, second) in [
-    ("margin", "margin-left"),
-    ("top", "inset"),
-    ("border-top", "border-color"),
-    ("border-radius", "border-top-left-radius"),
-    ("background", "background-position-x"),
-    ("padding-inline", "padding-inline-end"),
-    ("font", "line-height"),
-    ("all", "opacity"),
-    ("ALL", "margin"),
-    ("border", "border-image"),
-    ("border", "border-image-width"),
-    ("font", "font-size-adjust"),
-    ("font", "font-variant-caps"),
-    ("mask", "mask-border-slice"),
-    ("scroll-margin-block", "scroll-margin-block-end"),
-    ("white-space", "text-wrap"),
-    ("corner-shape", "corner-top-left-shape"),
-  ] {
-    steps = [grow("a", first), grow("a", second)]
-    expect sequence(steps).css("x") fails :shorthand_clash("a", _, _)
-    expect sequence(steps.reversed()).css("x") fails :shorthand_clash("a", _, _)
-    expect sequence([grow("a", first), grow("b", second)]).css("x") succeeds
-  }
-}
-
-test "a shorthand for all four sides clashes with a logical side" {
-  timeline = parallel([grow("a", "margin"), grow("a", "margin-inline-start")])
-  expect timeline.css("x") fails :shorthand_clash("a", "margin", "margin-inline-start")
-}
-
-test "an older name for a property doesn't hide an overlap" {
-  timeline = parallel([grow("a", "gap"), grow("a", "grid-gap")])
-  expect timeline.css("x") fails :shorthand_clash("a", "gap", "grid-gap")
-}
-
-test "a vendor's prefix doesn't hide a clash" {
-  timeline = parallel([grow("a", "-webkit-mask"), grow("a", "-webkit-mask-size")])
-  expect timeline.css("x") fails :shorthand_clash("a", _, _)
-}
-
-test "a vendor's prefix doesn't hide one of the animation's own properties" {
-  expect grow("a", "-moz-animation-timing-function") fails :bad_property(_)
-}
-
-test "properties that only look related don't clash" {
-  for (first, second) in [
-    ("margin-top", "margin-left"),
-    ("transform", "transform-origin"),
-    ("border", "border-radius"),
-    ("border-width", "border-color"),
-    ("outline", "outline-offset"),
-    ("border-top", "border-image"),
-    ("font", "font-palette"),
-    ("all", "--x"),
-    ("all", "direction"),
-    ("all", "unicode-bidi"),
-  ] {
-    expect parallel([grow("a", first), grow("a", second)]).css("x") succeeds
-  }
-}

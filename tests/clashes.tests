@@ -1,8 +1,12 @@
 // Tries pairs of properties on one element, to see that just those that set one thing are refused.
-import keyframes { change, parallel }
+import keyframes { Timeline, parallel, sequence }
+import ./steps { move }
+
+// Returns a change to each of these properties of #a.
+fn moves(properties: [Text]) -> List<Timeline> { properties.map(name => move(property: name)) }
 
 fn is_refused(first: Str, second: Str) -> Bool {
-  timeline = parallel([change("a", first, "0", "1px", 1s), change("a", second, "2px", "3px", 1s)])
+  timeline = parallel([move(property: first), move(property: second, from: "2px", to: "3px")])
   _ = timeline.tracks() catch problem {
     expect if first == second {
       problem is :overlap(_)
@@ -14,6 +18,61 @@ fn is_refused(first: Str, second: Str) -> Bool {
   }
 
   false
+}
+
+test "a shorthand can't share an element with anything else that sets one of its parts" {
+  for (first, second) in [
+    ("margin", "margin-left"),
+    ("top", "inset"),
+    ("border-top", "border-color"),
+    ("border-radius", "border-top-left-radius"),
+    ("background", "background-position-x"),
+    ("padding-inline", "padding-inline-end"),
+    ("font", "line-height"),
+    ("all", "opacity"),
+    ("ALL", "margin"),
+    ("border", "border-image"),
+    ("border", "border-image-width"),
+    ("font", "font-size-adjust"),
+    ("font", "font-variant-caps"),
+    ("mask", "mask-border-slice"),
+    ("scroll-margin-block", "scroll-margin-block-end"),
+    ("white-space", "text-wrap"),
+    ("corner-shape", "corner-top-left-shape"),
+  ] {
+    expect sequence(moves([first, second])).css("x") fails :shorthand_clash("#a", _, _)
+    expect sequence(moves([second, first])).css("x") fails :shorthand_clash("#a", _, _)
+    expect sequence([move("#a", first), move("#b", second)]).css("x") succeeds
+  }
+}
+
+test "a logical side, an older name or a vendor's prefix doesn't hide a clash" {
+  (first, second) = each(
+    ("margin", "margin-inline-start"),
+    ("gap", "grid-gap"),
+    ("-webkit-mask", "-webkit-mask-size"),
+  )
+
+  expect parallel(moves([first, second])).css("x") fails :shorthand_clash("#a", a, b)
+    and a == first
+    and b == second
+}
+
+test "properties that only look related don't clash" {
+  for (first, second) in [
+    ("margin-top", "margin-left"),
+    ("transform", "transform-origin"),
+    ("border", "border-radius"),
+    ("border-width", "border-color"),
+    ("outline", "outline-offset"),
+    ("border-top", "border-image"),
+    ("font", "font-palette"),
+    ("all", "--x"),
+    ("all", "direction"),
+    ("all", "unicode-bidi"),
+  ] {
+    expect parallel(moves([first, second])).css("x") succeeds
+  }
 }
 
 // The sides of a box, as bits.
@@ -269,11 +328,11 @@ test "properties with one vendor's prefix clash just as they do without it" {
   }
 }
 
-test "with any prefix, just the animation's own properties can't be changed" {
+test "plain or with one of four prefixes, just the animation's own properties can't be changed" {
   for prefix in prefixes + [""] {
-    for name in all_names() { expect change("a", prefix + name, "0", "1", 1s) succeeds }
+    for name in all_names() { expect move(property: prefix + name) succeeds }
     for ending in ["", "-composition", "-delay", "-duration", "-name", "-timing-function"] {
-      expect change("a", "{prefix}animation{ending}", "0", "1", 1s) fails :bad_property(_)
+      expect move(property: "{prefix}animation{ending}") fails :bad_property(_)
     }
   }
 }
@@ -370,9 +429,9 @@ test "three properties are refused just if two of them clash, and the message na
   for a in names {
     for b in names.filter(name => name != a) {
       for c in names.filter(name => name != a and name != b) {
-        timeline = parallel([a, b, c].map(name => change("a", name, "0", "1px", 1s)))
+        timeline = parallel(moves([a, b, c]))
         if is_refused(a, b) or is_refused(a, c) or is_refused(b, c) {
-          expect timeline.tracks() fails :shorthand_clash("a", first, second)
+          expect timeline.tracks() fails :shorthand_clash("#a", first, second)
             and [a, b, c].has(first)
             and [a, b, c].has(second)
             and is_refused(first, second)
