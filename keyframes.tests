@@ -1,3 +1,5 @@
+import ./tests/steps { move }
+
 fn fade_in(element: Str, duration: Duration) -> Timeline {
   change(element, "opacity", from: "0", to: "1", duration)
 }
@@ -59,6 +61,13 @@ test "a timeline that's too long is refused, and not clamped" {
   expect pause(longest_total + 1us) fails :too_long
 }
 
+test "a pause that's out of range says why" {
+  expect pause(-1ms) fails e
+    and "{e}" == "a pause, a gap or an offset can't be negative, as -1ms is"
+  expect pause((10.pow(18) + 1) * 1us) fails e
+    and "{e}" == "a timeline can't be longer than 1000000000000s"
+}
+
 fn slide(from: Str?, to: Str, easing: Easing = :ease) -> Timeline {
   change("a", "left", from, to, 1s, easing)
 }
@@ -110,21 +119,31 @@ test "a value can jump after a pause, but not as another change ends" {
 }
 
 test "a problem says which change was refused" {
-  _ = sequence([pause(1500ms), slide(none, "1em")]).tracks() catch e {
-    expect "{e}" == "left of a at 1.5s: a property's first change needs a `from` value"
-    return
-  }
-
-  expect false
+  expect sequence([pause(1500ms), slide(none, "1em")]).tracks() fails e
+    and "{e}" == "left of a at 1.5s: a property's first change needs a `from` value"
 }
 
 test "an overlap's message is the one in the README" {
-  _ = stagger(200ms, [fade_in("#title", 1s), fade_in("#title", 1s)]).css("x") catch e {
-    expect "{e}" == "opacity of #title at 200ms: a change starts before another has ended"
-    return
-  }
+  expect stagger(200ms, [fade_in("#title", 1s), fade_in("#title", 1s)]).css("x") fails e
+    and "{e}" == "opacity of #title at 200ms: a change starts before another has ended"
+}
 
-  expect false
+test "the overlap that's reported is in the first track that's mentioned, and not the earliest" {
+  later = [1s, 1500ms].map(start => sequence([pause(start), move("#b")]))
+  expect parallel(later + [move("#a"), move("#a")]).css("x") fails e
+    and "{e}" == "top of #b at 1.5s: a change starts before another has ended"
+}
+
+test "a change is refused for its duration, then its selector, its property and each value" {
+  expect change("a,b", "zIndex", "0;", `1}`, 0s, :linear) fails e
+    and "{e}" == "a change has to take some time, and not 0s"
+  expect move("a,b", "zIndex", "0;", `1}`) fails e and "{e}" == "`a,b` isn't a single CSS selector"
+  expect move("#a", "zIndex", "0;", `1}`) fails e
+    and "{e}" == "`zIndex` isn't a property that keyframes can change"
+  expect move("#a", "top", "0;", `1}`) fails e
+    and "{e}" == "`0;` isn't a value that a keyframe can hold"
+  expect move("#a", "top", "0", `1}`) fails e
+    and "{e}" == "`1}` isn't a value that a keyframe can hold"
 }
 
 test "each piece of a change is checked" {
@@ -198,4 +217,9 @@ test "a timeline with no changes needs no CSS" { expect pause(each(0s, 1s)).css(
 
 test "an animation's name is an identifier" {
   expect fade_in("a", 1s).css(each("", "1st", "my intro", "x;")) fails :bad_name(_)
+}
+
+test "an animation's name is neither trimmed nor put in lower case" {
+  expect move().css("Intro").starts_with("@keyframes Intro-1 ")
+  expect each(move(), pause(1s)).css(" x") fails :bad_name(" x")
 }

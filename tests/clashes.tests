@@ -1,5 +1,5 @@
 // Tries pairs of properties on one element, to see that just those that set one thing are refused.
-import keyframes { Timeline, parallel, sequence }
+import keyframes { Place, Timeline, parallel, sequence }
 import ./steps { move }
 
 // Returns a change to each of these properties of #a.
@@ -441,6 +441,47 @@ test "three properties are refused just if two of them clash, and the message na
       }
     }
   }
+}
+
+test "a shared longhand is reported before `all`, and plain `all` before a prefixed one" {
+  expect parallel(moves(["top", "-moz-all", "all"])).css("x") fails problem
+    and "{problem}" == "all and top of #a set the same property, so one would hide the other"
+  expect parallel(moves(["all", "margin-top", "margin"])).css("x") fails :shorthand_clash(
+    "#a",
+    "margin-top",
+    "margin",
+  )
+}
+
+test "a clash names the first of a shorthand's forms" {
+  expect parallel(moves(["-webkit-mask", "mask", "mask-size"])).css("x") fails :shorthand_clash(
+    "#a",
+    "-webkit-mask",
+    "mask-size",
+  )
+}
+
+test "an overlap is reported before a clash" {
+  expect parallel(moves(["margin-top", "margin", "top", "top"])).css("x") fails :overlap(Place {
+    property: "top",
+    ..,
+  })
+}
+
+test "a rare prefix counts in a clash, but not in the check for the animation's own properties" {
+  expect is_refused("-epub-mask", "mask-size")
+  expect move(property: "-epub-animation-name").css("x") succeeds
+  expect move(property: "-o-animation-name") fails :bad_property(_)
+}
+
+test "some prefixed properties are accepted beside a standard one that sets the same thing" {
+  (first, second) = each(
+    ("-webkit-margin-start", "margin-inline"),
+    ("-webkit-border-start-color", "border-color"),
+    ("-webkit-transform-origin-x", "transform-origin"),
+  )
+
+  expect not is_refused(first, second) and not is_refused(second, first)
 }
 
 test is_refused {

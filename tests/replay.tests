@@ -4,7 +4,7 @@ import keyframes {
   stagger,
 }
 import ./printed { stops }
-import ./steps { fade, spin }
+import ./steps { fade, move, spin }
 
 fn describe(timeline: Timeline) -> List<Text> {
   timeline.changes.map(placed => {
@@ -213,6 +213,22 @@ test "a repeat of a repeat restarts between all of its plays" {
 test "a reversed repeat holds before each of its jumps" {
   expect stops(reverse(repeat(spin(), 2)))
     == ["0% 360deg linear", "50% 0deg step-end", "50.005% 360deg linear", "100% 0deg"]
+}
+
+test "a restart and a reverse follow a property through its different spellings" {
+  step = sequence([move("ul>li", "top", "0", "1px"), move("ul > li", "TOP", none, "2px")])
+  twice = repeat(step, 2)
+  expect twice.css("x").count("@keyframes") == 1
+  expect stops(twice) == [
+    "0% 0 linear",
+    "25% 1px linear",
+    "49.9975% 2px step-end",
+    "50% 0 linear",
+    "75% 1px linear",
+    "100% 2px",
+  ]
+
+  expect stops(reverse(step)) == ["0% 2px linear", "50% 1px linear", "100% 0"]
 }
 
 test "ending early hides no overlap" {

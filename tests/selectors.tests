@@ -41,6 +41,11 @@ test "the space that ends a hex escape isn't the one before a combinator" {
   expect selector_of(move(each(`#\31>a`, `#\31 >a`, `#\31 > a`, `#\31   > a`))) == `#\31  > a`
 }
 
+// CSS reads `-->` as one token, so only the printed selector matches anything.
+test "a malformed selector is respaced like any other" {
+  expect selector_of(move(".-->a")) == ".-- > a"
+}
+
 test "any other difference makes two elements" {
   (first, second) = each((`#\31 a`, `#\31  a`), ("DIV", "div"), (":is(a>b)", ":is(a > b)"))
   expect parallel([move(first), move(second)]).tracks().size == 2
