@@ -5,6 +5,7 @@ pub module
 must only panic explicitly
 
 import ./src/change as changes
+import ./src/clashes
 import ./src/containment
 import ./src/easing as easings
 import ./src/percent { longest_total }
@@ -13,7 +14,6 @@ import ./src/problem { most_repeated_changes }
 import ./src/restart
 import ./src/reversal
 import ./src/sheet { Sheet }
-import ./src/shorthands
 import ./src/syntax
 import ./src/track as tracks
 
@@ -340,7 +340,7 @@ pub fn Timeline.tracks(self) -> List<Track> fails Problem {
   }
 
   built = tracks.build(@changes, @duration)
-  shorthands.refuse_clashes(built)
+  clashes.refuse_clashes(built)
   built
 }
 
@@ -397,7 +397,7 @@ pub proof fn back_and_forth_hides_no_flaw(step: Timeline, count: Int, gap: Durat
 spec fn Timeline.is_sound(self) -> Bool {
   tracks.are_playable(@changes) and every a in @changes {
     every b in @changes {
-      a.element != b.element or not shorthands.clash(a.property, b.property)
+      a.element != b.element or not clashes.clash(a.property, b.property)
     }
   }
 }
@@ -408,7 +408,7 @@ spec fn Timeline.has_conflict(self) -> Bool {
     or not tracks.agree_where_they_touch(@changes)
     or any a in @changes {
       any b in @changes {
-        a.element == b.element and shorthands.clash(a.property, b.property)
+        a.element == b.element and clashes.clash(a.property, b.property)
       }
     }
 }

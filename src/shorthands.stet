@@ -1,9 +1,5 @@
-// Finds properties that have different names but set the same thing, such as margin and margin-top.
-//
-// Every track spans the whole timeline, so of two such tracks on one element, a browser would only
-// ever show one. That's so even if their changes are at different times.
-import ./problem { Problem }
-import ./track { Track }
+// The table of CSS's shorthands and older names, which says what each property really sets.
+import ./prefix { without_any_prefix }
 
 const boxes: List<Text> = ["margin", "padding", "border", "scroll-margin", "scroll-padding"]
 const sides: List<Text> = ["top", "right", "bottom", "left"]
@@ -52,106 +48,25 @@ const aliases: Map<Text, Text> = Map.of_pairs([
 const expansions: Map<Text, List<Text>> =
   Map.of(shorthands.keys() + aliases.keys(), name => (name, expand(name)))
 
-pub fn refuse_clashes(tracks: [Track]) fails Problem {
-  claim succeeds == every a in tracks {
-    every b in tracks { a.element != b.element or not clash(a.property, b.property) }
-  }
-
-  claim succeeds or fails :shorthand_clash(_, _, _)
-
-  refuse_shared_longhands(tracks)
-  refuse_clashes_with_all(tracks)
-}
-
-fn refuse_shared_longhands(tracks: [Track]) fails Problem {
-  claim succeeds == every a in tracks {
-    every b in tracks {
-      a.element != b.element or not share_a_longhand(a.property, b.property)
-    }
-  }
-
-  claim succeeds or fails :shorthand_clash(_, _, _)
-
-  var setters = Map<(Text, Text), Text>()
-  for index, track in tracks {
-    name = table_name(track.property)
-    parts = longhands(name)
-    for count, longhand in parts {
-      invariant are_recorded(tracks[..index], setters) and come_from(tracks, setters)
-      invariant every part in parts[..count] { is_recorded(track, part, setters) }
-
-      setter = setters.get_or_insert((track.element, longhand), track.property)
-      if setter != track.property and table_name(setter) != name {
-        fail :shorthand_clash(track.element, setter, track.property)
-      }
-    }
-  }
-}
-
-// `all` isn't in the table, since it also sets the properties that this package has never heard of.
-fn refuse_clashes_with_all(tracks: [Track]) fails Problem {
-  claim succeeds == every a in tracks {
-    every b in tracks {
-      a.element != b.element or not sets_as_all(a.property, b.property)
-    }
-  }
-
-  claim succeeds or fails :shorthand_clash(_, _, _)
-
-  var setters = Map<Text, Text>()
-  for index, track in tracks {
-    invariant every seen in tracks[..index] {
-      (not is_all(seen.property) or setters.has(seen.element))
-        and (seen.property != "all" or setters.get(seen.element) == "all")
-    }
-
-    invariant every element, setter in setters {
-      is_all(setter) and any seen in tracks { seen.element == element and seen.property == setter }
-    }
-
-    // The plain form sets all that a prefixed one does, so it's the one to keep.
-    if is_all(track.property) and setters.get(track.element) != "all" {
-      setters[track.element] = track.property
-    }
-  }
-
-  for track in tracks {
-    if setters.get(track.element) is some(setter) and sets_as_all(setter, track.property) {
-      fail :shorthand_clash(track.element, setter, track.property)
-    }
-  }
-}
-
-// Whether the first property is a form of `all` that sets the second. Plain `all` only spares
-// `direction` and `unicode-bidi` under those very names.
-fn sets_as_all(first: Str, second: Str) -> Bool {
-  name = if first == "all" { second } else { without_prefix(second) }
-  is_all(first)
-    and not is_all(second)
-    and name is not "direction" | "unicode-bidi"
-    and not second.starts_with("--")
-}
-
-fn is_all(property: Str) -> Bool { without_prefix(property) == "all" }
-
-// A prefix is any vendor's name between two hyphens.
-fn without_prefix(property: Str) -> Str {
-  (vendor, rest) = (property.strip_prefix("-") else return property).cut('-')
-  if vendor.is_empty() { property } else { rest else property }
-}
-
 // Returns what the table calls a property. Two with one name there don't clash, as people change
 // both a property and its prefixed form for the sake of older browsers.
-fn table_name(property: Str) -> Text {
-  plain = without_prefix(property)
+pub fn table_name(property: Str) -> Text {
+  plain = without_any_prefix(property)
   if plain == property or prefixed_names.has(property) { return property }
   if prefixed_names.has(any_prefix + plain) { any_prefix + plain } else { plain }
 }
 
-fn longhands(name: Str) -> List<Text> {
+pub fn longhands(name: Str) -> List<Text> {
   claim result == longhands_of(name)
 
   expansions.get(name) else return [name]
+}
+
+// The same, for claims.
+pub spec fn longhands_of(name: Text) -> [Text] {
+  opaque
+
+  if expansions.get(name) is some(parts) { parts } else { [name] }
 }
 
 fn expand(property: Str) -> List<Text> {
@@ -296,43 +211,4 @@ fn add_part(edit known: Map<Text, List<Text>>, shorthand: Str, part: Str) {
 
 fn add_prefixed(edit known: Map<Text, List<Text>>, shorthand: Str, suffixes: [Text]) {
   known[shorthand] = suffixes.map(suffix => "{shorthand}-{suffix}")
-}
-
-// The claims above are written in these terms.
-
-// Whether two different properties set the same thing, by the table or because the first is `all`.
-pub spec fn clash(first: Text, second: Text) -> Bool {
-  share_a_longhand(first, second) or sets_as_all(first, second)
-}
-
-spec fn share_a_longhand(first: Text, second: Text) -> Bool {
-  (a, b) = (table_name(first), table_name(second))
-  a != b and any longhand in longhands_of(a) { longhands_of(b).has(longhand) }
-}
-
-spec fn longhands_of(name: Text) -> [Text] {
-  opaque
-
-  if expansions.get(name) is some(parts) { parts } else { [name] }
-}
-
-// Whether each of these tracks is down as the setter of all its longhands.
-spec fn are_recorded(tracks: [Track], setters: Map<(Text, Text), Text>) -> Bool {
-  every track in tracks {
-    every part in longhands_of(table_name(track.property)) { is_recorded(track, part, setters) }
-  }
-}
-
-// Another form of a track's property can stand in for it.
-spec fn is_recorded(track: Track, longhand: Text, setters: Map<(Text, Text), Text>) -> Bool {
-  setters.get((track.element, longhand)) is some(setter)
-    and table_name(setter) == table_name(track.property)
-}
-
-// Whether each setter is a track that does set that longhand.
-spec fn come_from(tracks: [Track], setters: Map<(Text, Text), Text>) -> Bool {
-  every key, setter in setters {
-    longhands_of(table_name(setter)).has(key.1)
-      and any track in tracks { track.element == key.0 and track.property == setter }
-  }
 }

@@ -4,8 +4,7 @@ import html/css_syntax
 import ./containment {
   ends_well, follows_url, is_one_word, is_quoted, stays_in_place, string_ends_well, url_ends_well,
 }
-
-const vendor_prefixes: List<Text> = ["-webkit-", "-moz-", "-ms-", "-o-"]
+import ./prefix { without_browser_prefix }
 
 const quotes = ascii_set("\"'")
 const line_breaks = ascii_set("\n\r\x0c")
@@ -57,16 +56,8 @@ fn swallows_a_space(token: [u8]) -> Bool {
 // A keyframe ignores the properties of the animation itself, apart from its timing function, which
 // would replace a change's easing.
 pub fn is_property(name: Str) -> Bool {
-  unprefixed = without_vendor_prefix(name)
+  unprefixed = without_browser_prefix(name)
   is_identifier(name) and unprefixed != "animation" and not unprefixed.starts_with("animation-")
-}
-
-fn without_vendor_prefix(name: Str) -> Str {
-  for prefix in vendor_prefixes {
-    if name.strip_prefix(prefix) is some(rest) { return rest }
-  }
-
-  name
 }
 
 // Whether a name looks like JavaScript's, as backgroundColor does, or has a character that none of
