@@ -1,35 +1,124 @@
 // The table of CSS's shorthands and older names, which says what each property really sets.
 import ./prefix { without_any_prefix }
 
-const boxes: List<Text> = ["margin", "padding", "border", "scroll-margin", "scroll-padding"]
-const sides: List<Text> = ["top", "right", "bottom", "left"]
-const line_parts: List<Text> = ["width", "style", "color"]
-const ends: List<Text> = ["start", "end"]
+// Each row below is `shorthands: parts;`, where & stands for the shorthand's own name. A shorthand
+// has just one row, which lists all that it sets or can only reset, as border does border-image.
+// A part may be a shorthand in turn. A name only has a prefix if it needs one to be in the table.
+//
+// The rows can be in any order. The order of a row's parts decides which clash is reported, when a
+// shorthand has several.
 
-// Each corner, and the two sides that meet there.
-const corners: List<(Text, Text, Text)> = [
-  ("top-left", "top", "left"),
-  ("top-right", "top", "right"),
-  ("bottom-right", "bottom", "right"),
-  ("bottom-left", "bottom", "left"),
-  ("start-start", "block-start", "inline-start"),
-  ("start-end", "block-start", "inline-end"),
-  ("end-start", "block-end", "inline-start"),
-  ("end-end", "block-end", "inline-end"),
-]
-
-// What each shorthand sets, including what it can only reset, as border does border-image. Some of
-// those are shorthands in turn. A name only has a prefix here if it needs one to be in the table.
-const shorthands: Map<Text, List<Text>> = known_shorthands()
-
-// In that table, this stands for every vendor's prefix.
+// In a row, this stands for every vendor's prefix.
 const any_prefix = "-*-"
 
-const prefixed_names: Set<Text> = Set.of(
-  shorthands.entry_list()
-    .flat_map(entry => entry.value + [entry.key])
-    .filter(name => name.starts_with("-"))
-)
+// Which side a logical property means depends on the page's writing mode, but a shorthand that sets
+// every side sets that one too. The prefixed sides are what browsers called the logical ones before
+// CSS named them.
+const side_rows = """
+  inset: top right bottom left &-inline &-block;
+  scroll-margin scroll-padding: &-top &-right &-bottom &-left &-inline &-block;
+  margin padding: &-top &-right &-bottom &-left &-inline &-block
+    -*-&-before -*-&-after -*-&-start -*-&-end;
+  border: &-top &-right &-bottom &-left &-image &-inline &-block
+    -*-&-before -*-&-after -*-&-start -*-&-end;
+
+  inset-inline margin-inline padding-inline border-inline: &-start &-end;
+  inset-block margin-block padding-block border-block: &-start &-end;
+  scroll-margin-inline scroll-padding-inline: &-start &-end;
+  scroll-margin-block scroll-padding-block: &-start &-end;
+
+  border-top border-right border-bottom border-left: &-width &-style &-color;
+  border-inline-start border-inline-end: &-width &-style &-color;
+  border-block-start border-block-end: &-width &-style &-color;
+  -*-border-before -*-border-after -*-border-start -*-border-end: &-width &-style &-color;
+
+  border-width: border-top-width border-right-width border-bottom-width border-left-width
+    border-inline-width border-block-width;
+  border-style: border-top-style border-right-style border-bottom-style border-left-style
+    border-inline-style border-block-style;
+  border-color: border-top-color border-right-color border-bottom-color border-left-color
+    border-inline-color border-block-color;
+
+  border-inline-width: border-inline-start-width border-inline-end-width;
+  border-inline-style: border-inline-start-style border-inline-end-style;
+  border-inline-color: border-inline-start-color border-inline-end-color;
+  border-block-width: border-block-start-width border-block-end-width;
+  border-block-style: border-block-start-style border-block-end-style;
+  border-block-color: border-block-start-color border-block-end-color;
+
+  overflow overscroll-behavior: &-x &-y &-inline &-block;
+  contain-intrinsic-size: contain-intrinsic-width contain-intrinsic-height
+    contain-intrinsic-inline-size contain-intrinsic-block-size;
+  """
+
+// No writing mode starts at the bottom, so the top and the block's start always share a corner, as
+// do the bottom and the block's end. CSS has no names for those, so they're in parentheses, which
+// no property can have.
+const corner_rows = """
+  border-radius: border-top-left-radius border-top-right-radius
+    border-bottom-right-radius border-bottom-left-radius
+    border-start-start-radius border-start-end-radius
+    border-end-start-radius border-end-end-radius;
+  corner-shape: corner-top-left-shape corner-top-right-shape
+    corner-bottom-right-shape corner-bottom-left-shape
+    corner-start-start-shape corner-start-end-shape
+    corner-end-start-shape corner-end-end-shape;
+
+  corner-top-shape: corner-top-left-shape corner-top-right-shape (a-top-corner);
+  corner-right-shape: corner-top-right-shape corner-bottom-right-shape;
+  corner-bottom-shape: corner-bottom-right-shape corner-bottom-left-shape (a-bottom-corner);
+  corner-left-shape: corner-top-left-shape corner-bottom-left-shape;
+
+  corner-block-start-shape: corner-start-start-shape corner-start-end-shape (a-top-corner);
+  corner-block-end-shape: corner-end-start-shape corner-end-end-shape (a-bottom-corner);
+  corner-inline-start-shape: corner-start-start-shape corner-end-start-shape;
+  corner-inline-end-shape: corner-start-end-shape corner-end-end-shape;
+  """
+
+const other_rows = """
+  background: &-color &-image &-position &-size &-repeat &-origin &-clip &-attachment;
+  background-position: &-x &-y;
+  border-image: &-source &-slice &-width &-outset &-repeat;
+  caret: &-color &-animation &-shape;
+  column-rule: &-width &-style &-color;
+  columns: column-width column-count column-height;
+  container: &-name &-type;
+  flex: &-grow &-shrink &-basis;
+  flex-flow: flex-direction flex-wrap;
+  font: &-style &-variant &-weight &-stretch &-size &-family line-height &-feature-settings
+    &-kerning &-language-override &-optical-sizing &-size-adjust &-variation-settings;
+  font-synthesis: &-weight &-style &-small-caps &-position;
+  font-variant: &-alternates &-caps &-east-asian &-emoji &-ligatures &-numeric &-position;
+  gap: row-gap column-gap;
+  grid: &-template &-auto-rows &-auto-columns &-auto-flow;
+  grid-area: grid-row grid-column;
+  grid-column grid-row: &-start &-end;
+  grid-template: &-rows &-columns &-areas;
+  interest-delay: &-start &-end;
+  list-style: &-type &-position &-image;
+  marker: &-start &-mid &-end;
+  mask: &-image &-position &-size &-repeat &-origin &-clip &-mode &-composite &-border;
+  mask-border: &-source &-slice &-width &-outset &-repeat &-mode;
+  mask-position: &-x &-y;
+  offset: &-position &-path &-distance &-rotate &-anchor;
+  outline: &-width &-style &-color;
+  place-content: align-content justify-content;
+  place-items: align-items justify-items;
+  place-self: align-self justify-self;
+  position-try: &-order &-fallbacks;
+  scroll-timeline: &-name &-axis;
+  text-box: &-trim &-edge;
+  text-decoration: &-line &-style &-color &-thickness;
+  text-emphasis: &-style &-color;
+  text-wrap: &-mode &-style;
+  transition: &-property &-duration &-timing-function &-delay &-behavior;
+  vertical-align: alignment-baseline baseline-shift baseline-source;
+  view-timeline: &-name &-axis &-inset;
+  white-space: &-collapse text-wrap-mode;
+  -webkit-mask-box-image: &-source &-slice &-width &-outset &-repeat;
+  -webkit-text-stroke: &-width &-color;
+  -webkit-transform-origin: &-x &-y &-z;
+  """
 
 // The older names that CSS has kept, each with the property's present name.
 const aliases: Map<Text, Text> = Map.of_pairs([
@@ -43,6 +132,15 @@ const aliases: Map<Text, Text> = Map.of_pairs([
   ("page-break-inside", "break-inside"),
   ("word-wrap", "overflow-wrap"),
 ])
+
+const rows: List<(Text, List<Text>)> = read_rows(side_rows + corner_rows + other_rows)
+const shorthands: Map<Text, List<Text>> = Map.of_pairs(rows)
+
+const prefixed_names: Set<Text> = Set.of(
+  shorthands.entry_list()
+    .flat_map(entry => entry.value + [entry.key])
+    .filter(name => name.starts_with("-"))
+)
 
 // The longhands that each shorthand or alias comes down to.
 const expansions: Map<Text, List<Text>> =
@@ -77,138 +175,10 @@ fn expand(property: Str) -> List<Text> {
   parts.flat_map(part => expand(part))
 }
 
-fn known_shorthands() -> Map<Text, List<Text>> {
-  var known = Map<Text, List<Text>>()
-  known["inset"] = sides
-  known["gap"] = ["row-gap", "column-gap"]
-  known["columns"] = ["column-width", "column-count", "column-height"]
-  known["flex-flow"] = ["flex-direction", "flex-wrap"]
-  known["grid-area"] = ["grid-row", "grid-column"]
-  known["contain-intrinsic-size"] = ["contain-intrinsic-width", "contain-intrinsic-height"]
-  known["white-space"] = ["white-space-collapse", "text-wrap-mode"]
-  known["vertical-align"] = ["alignment-baseline", "baseline-shift", "baseline-source"]
-  for part in line_parts {
-    known["border-{part}"] = sides.map(side => "border-{side}-{part}")
-  }
-
-  for part in ["content", "items", "self"] {
-    known["place-{part}"] = ["align-{part}", "justify-{part}"]
-  }
-
-  for box in boxes { add_prefixed(edit known, box, sides) }
-
-  for line in sides.map(side => "border-{side}") + ["outline", "column-rule"] {
-    add_prefixed(edit known, line, line_parts)
-  }
-
-  for axis in ["inline", "block"] {
-    add_prefixed(edit known, "inset-{axis}", ends)
-    for box in boxes { add_prefixed(edit known, "{box}-{axis}", ends) }
-
-    for end in ends { add_prefixed(edit known, "border-{axis}-{end}", line_parts) }
-    for part in line_parts {
-      known["border-{axis}-{part}"] = ends.map(end => "border-{axis}-{end}-{part}")
-    }
-  }
-
-  for (shorthand, suffixes) in [
-    ("background", "color image position size repeat origin clip attachment"),
-    ("background-position", "x y"),
-    ("border-image", "source slice width outset repeat"),
-    ("caret", "color animation shape"),
-    ("container", "name type"),
-    ("flex", "grow shrink basis"),
-    ("font", "style variant weight stretch size family"),
-    ("font-synthesis", "weight style small-caps position"),
-    ("font-variant", "alternates caps east-asian emoji ligatures numeric position"),
-    ("grid", "template auto-rows auto-columns auto-flow"),
-    ("grid-column", "start end"),
-    ("grid-row", "start end"),
-    ("grid-template", "rows columns areas"),
-    ("interest-delay", "start end"),
-    ("list-style", "type position image"),
-    ("marker", "start mid end"),
-    ("mask", "image position size repeat origin clip mode composite border"),
-    ("mask-border", "source slice width outset repeat mode"),
-    ("mask-position", "x y"),
-    ("offset", "position path distance rotate anchor"),
-    ("overflow", "x y"),
-    ("overscroll-behavior", "x y"),
-    ("position-try", "order fallbacks"),
-    ("scroll-timeline", "name axis"),
-    ("text-box", "trim edge"),
-    ("text-decoration", "line style color thickness"),
-    ("text-emphasis", "style color"),
-    ("text-wrap", "mode style"),
-    ("transition", "property duration timing-function delay behavior"),
-    ("view-timeline", "name axis inset"),
-    ("-webkit-mask-box-image", "source slice width outset repeat"),
-    ("-webkit-text-stroke", "width color"),
-    ("-webkit-transform-origin", "x y z"),
-  ] {
-    known[shorthand] = suffixes.words().map(suffix => "{shorthand}-{suffix}")
-  }
-
-  add_part(edit known, "border", "border-image")
-
-  resets =
-    "feature-settings kerning language-override optical-sizing size-adjust variation-settings"
-  edit font = known.get_or_insert("font", [])
-  font.push("line-height")
-  font.append(resets.words().map(suffix => "font-{suffix}"))
-
-  add_logical_parts(edit known)
-  add_vendors_sides(edit known)
-  add_corners(edit known)
-  known
-}
-
-// Which side a logical property means depends on the page's writing mode, but a shorthand that sets
-// every side sets that one too.
-fn add_logical_parts(edit known: Map<Text, List<Text>>) {
-  with_axes = boxes + ["inset", "overflow", "overscroll-behavior"]
-  for axis in ["inline", "block"] {
-    for name in with_axes { add_part(edit known, name, "{name}-{axis}") }
-    for part in line_parts {
-      add_part(edit known, "border-{part}", "border-{axis}-{part}")
-    }
-
-    add_part(edit known, "contain-intrinsic-size", "contain-intrinsic-{axis}-size")
-  }
-}
-
-// These are what browsers called the logical sides before CSS named them.
-fn add_vendors_sides(edit known: Map<Text, List<Text>>) {
-  for side in ["before", "after", "start", "end"] {
-    for box in ["margin", "padding", "border"] {
-      add_part(edit known, box, "{any_prefix}{box}-{side}")
-    }
-
-    add_prefixed(edit known, "{any_prefix}border-{side}", line_parts)
-  }
-}
-
-fn add_corners(edit known: Map<Text, List<Text>>) {
-  for (corner, first, second) in corners {
-    add_part(edit known, "border-radius", "border-{corner}-radius")
-    shape = "corner-{corner}-shape"
-    add_part(edit known, "corner-shape", shape)
-    add_part(edit known, "corner-{first}-shape", shape)
-    add_part(edit known, "corner-{second}-shape", shape)
-  }
-
-  // No writing mode starts at the bottom, so these always share a corner, which CSS has no name
-  // for.
-  for side in ["top", "block-start"] { add_part(edit known, "corner-{side}-shape", "a top corner") }
-  for side in ["bottom", "block-end"] {
-    add_part(edit known, "corner-{side}-shape", "a bottom corner")
-  }
-}
-
-fn add_part(edit known: Map<Text, List<Text>>, shorthand: Str, part: Str) {
-  known.get_or_insert(shorthand, []).push(part)
-}
-
-fn add_prefixed(edit known: Map<Text, List<Text>>, shorthand: Str, suffixes: [Text]) {
-  known[shorthand] = suffixes.map(suffix => "{shorthand}-{suffix}")
+// Returns each shorthand in some rows, with its parts.
+fn read_rows(text: Str) -> List<(Text, List<Text>)> {
+  text.trim_suffix(";").split(';').list().flat_map(row => {
+    [names, parts] = row.split(':').list() else panic("each row of the table has one colon")
+    names.words().map(name => (copy name, parts.words().map(part => part.replace("&", name))))
+  })
 }

@@ -1,3 +1,5 @@
+test "no shorthand has two rows, of which one would be lost" { expect shorthands.size == rows.size }
+
 test "every shorthand comes down to several longhands, each of them once" {
   for shorthand, _ in shorthands {
     parts = longhands(shorthand)
