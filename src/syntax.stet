@@ -21,36 +21,49 @@ pub fn is_selector(text: Str) -> Bool {
 }
 
 // Outside brackets, strings and escapes, makes each run of white space one space, and puts one
-// between a combinator and its neighbors. Text with a broken token is returned as it is.
+// between a combinator and its neighbors. Text with a broken piece is returned as it is.
 pub fn canonical_selector(text: Str) -> Text {
-  var spelled = List<u8>(), depth = 0, at = 0, needs_space = false, space: Str = ""
+  var spelled = List<u8>(), at = text.skip(0, css_spaces)
   while at < text.size {
     decreases text.size - at
 
-    end = token_end(text, at) else return text
-    token = text.bytes[at..end]
-    at = end
-    if depth == 0 and css_spaces.has(token[0]) {
-      needs_space = true
-      continue
+    end = piece_end(text, at) else return text
+    piece = text.bytes[at..end]
+    spelled.extend(piece)
+
+    at = text.skip(end, css_spaces)
+    next = text.get(at) else break
+    if at > end or combinators.has(piece[0]) or combinators.has(next) {
+      spelled.extend(if swallows_a_space(piece) { "  " } else { " " })
     }
-
-    is_combinator = depth == 0 and combinators.has(token[0])
-    if needs_space or is_combinator { spelled.extend(space) }
-    spelled.extend(token)
-    needs_space = is_combinator
-    space = if swallows_a_space(token) { "  " } else { " " }
-
-    if token[0] is '(' | '[' { depth += 1 }
-    if token[0] is ')' | ']' { depth -= 1 }
   }
 
   spelled.into_text() else panic("spaces only come and go between characters")
 }
 
-// Whether a token is a hex escape that a space after it would be a part of.
-fn swallows_a_space(token: [u8]) -> Bool {
-  token.size > 1 and token[0] == '\\' and token.skip(1, hex_digits) == token.size
+// A piece is a token, or a pair of brackets with all that's between them. Returns none for one that
+// has a broken token, or is never closed.
+fn piece_end(text: [u8], start: Int) -> Int? {
+  require 0 <= start < text.size
+
+  claim if result is some(end) { start < end <= text.size }
+
+  var depth = 0, at = start
+  while at < text.size {
+    decreases text.size - at
+
+    if text[at] is '(' | '[' { depth += 1 }
+    if text[at] is ')' | ']' { depth -= 1 }
+    at = try token_end(text, at)
+    if depth <= 0 { return at }
+  }
+
+  none
+}
+
+// Whether a piece is a hex escape that a space after it would be a part of.
+fn swallows_a_space(piece: [u8]) -> Bool {
+  piece.size > 1 and piece[0] == '\\' and piece.skip(1, hex_digits) == piece.size
 }
 
 // A keyframe ignores the properties of the animation itself, apart from its timing function, which
