@@ -5,6 +5,7 @@ pub module
 must only panic explicitly
 
 import ./src/change as changes
+import ./src/checks { checked_property, checked_selector, checked_value }
 import ./src/clashes
 import ./src/containment
 import ./src/easing as easings
@@ -47,11 +48,10 @@ pub fn change(
 ) -> Timeline fails Problem {
   claim succeeds
     == (0s < duration <= longest_total
-      and syntax.is_selector(syntax.canonical_selector(element.trim()))
-      and not syntax.is_misspelled_property(property.trim())
-      and syntax.is_property(syntax.canonical_property(property.trim()))
-      and (if from is some(value) { syntax.is_self_contained(value.trim()) } else { true })
-      and syntax.is_self_contained(to.trim()))
+      and (checked_selector(element) succeeds)
+      and (checked_property(property) succeeds)
+      and (if from is some(value) { checked_value(value) succeeds } else { true })
+      and (checked_value(to) succeeds))
 
   claim if succeeds {
     result.duration == duration
@@ -62,11 +62,11 @@ pub fn change(
   }
 
   claim if succeeds and result.changes is [only] {
-    only.element == syntax.canonical_selector(element.trim())
-      and only.property == syntax.canonical_property(property.trim())
-      and only.to == to.trim()
+    only.element == checked_selector(element)
+      and only.property == checked_property(property)
+      and only.to == checked_value(to)
       and if from is some(value) {
-        only.from is some(kept) and kept == value.trim()
+        only.from is some(kept) and kept == checked_value(value)
       } else {
         only.from is none
       }
@@ -76,38 +76,16 @@ pub fn change(
   if duration > longest_total { fail :too_long }
 
   only = Change {
-    element: checked_selector(element.trim()),
-    property: checked_property(property.trim()),
-    from: from.map(value => value.trim()),
-    to: to.trim(),
+    element: checked_selector(element),
+    property: checked_property(property),
+    from: from.map(value => checked_value(value)),
+    to: checked_value(to),
     easing,
     start: 0s,
     end: duration,
   }
 
-  refuse_bad_values(only)
   Timeline { changes: [only], duration }
-}
-
-fn checked_selector(given: Str) -> Text fails Problem {
-  selector = syntax.canonical_selector(given)
-  if not syntax.is_selector(selector) { fail :bad_selector(given) }
-
-  selector
-}
-
-fn checked_property(given: Str) -> Text fails Problem {
-  if syntax.is_misspelled_property(given) { fail :bad_property(given) }
-
-  property = syntax.canonical_property(given)
-  if not syntax.is_property(property) { fail :bad_property(property) }
-
-  property
-}
-
-fn refuse_bad_values(given: Change) fails Problem {
-  if given.from is some(from) and not syntax.is_self_contained(from) { fail :bad_value(from) }
-  if not syntax.is_self_contained(given.to) { fail :bad_value(given.to) }
 }
 
 // Lets time pass with nothing changing.

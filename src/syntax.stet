@@ -1,5 +1,5 @@
-// Checks the pieces of CSS that a caller gives. These checks keep each piece in its place in the
-// style sheet. They don't know which properties exist, or which values each of them takes.
+// Recognizes and respells the pieces of CSS that a caller gives, so that each can be kept in its
+// place in the style sheet. Nothing here knows which properties exist, or which values they take.
 import html/css_syntax
 import ./containment {
   ends_well, follows_url, is_one_word, is_quoted, stays_in_place, string_ends_well, url_ends_well,
@@ -66,28 +66,26 @@ fn swallows_a_space(piece: [u8]) -> Bool {
   piece.size > 1 and piece[0] == '\\' and piece.skip(1, hex_digits) == piece.size
 }
 
-// A keyframe ignores the properties of the animation itself, apart from its timing function, which
-// would replace a change's easing.
-pub fn is_property(name: Str) -> Bool {
-  unprefixed = without_browser_prefix(name)
-  is_identifier(name) and unprefixed != "animation" and not unprefixed.starts_with("animation-")
+pub fn is_custom_property(name: Str) -> Bool { name.starts_with("--") }
+
+// CSS ignores the case of a property's name, unless it's a custom one.
+pub fn canonical_property(name: Str) -> Text {
+  if is_custom_property(name) { name } else { name.lower_ascii() }
 }
 
-// Whether a name looks like JavaScript's, as backgroundColor does, or has a character that none of
-// CSS's own names have. A browser would silently ignore it.
-pub fn is_misspelled_property(name: Str) -> Bool {
-  if name.starts_with("--") { return false }
+// Whether a name in lower case is `animation` or one of its parts.
+pub fn is_animation_property(name: Str) -> Bool {
+  unprefixed = without_browser_prefix(name)
+  unprefixed == "animation" or unprefixed.starts_with("animation-")
+}
 
+// Whether a name has a capital directly after a small letter, as JavaScript's backgroundColor does.
+pub fn is_camel_case(name: Str) -> Bool {
   for at in 1..name.size {
     if name[at - 1] is 'a'..='z' and name[at] is 'A'..='Z' { return true }
   }
 
-  not name.is_ascii()
-}
-
-// CSS ignores the case of a property's name, unless it's a custom one.
-pub fn canonical_property(name: Str) -> Text {
-  if name.starts_with("--") { name } else { name.lower_ascii() }
+  false
 }
 
 pub fn is_identifier(text: Str) -> Bool {

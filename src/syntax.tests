@@ -58,15 +58,3 @@ test "a selector names one element, and isn't a list or an at-rule" {
 
   for bad in ["", "a, b", "@media print", `a {`, "a["] { expect not is_selector(bad) }
 }
-
-test "a property is an identifier, and doesn't belong to the animation itself" {
-  for good in ["opacity", "-webkit-mask-size", "--1", "--größe", "--animation"] {
-    expect is_property(good)
-  }
-
-  for bad in [
-    "", "-", "--", "1x", "-1x", "a b", "a:", "animation", "-webkit-animation-timing-function",
-  ] {
-    expect not is_property(bad)
-  }
-}
