@@ -12,6 +12,11 @@ pub data Change {
   end: Duration,
 } where 0s <= start < end
 
+// An element, and one of its properties.
+pub type Target = (Text, Text)
+
+pub spec fn Change.target(self) -> Target { (@element, @property) }
+
 pub spec fn Change.is_delayed(self, original: Change, micros: Int) -> Bool {
   @start.micros() == original.start.micros() + micros
     and @end.micros() == original.end.micros() + micros

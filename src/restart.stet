@@ -1,6 +1,6 @@
 // Lets a property jump back between two plays of a repeat that have no gap.
 import ./change { Change }
-import ./track { have_same_target, never_collide }
+import ./track { never_collide }
 
 // A jump needs two stops, and they can't be at the same time.
 const lead = 100us
@@ -38,7 +38,7 @@ pub fn make_room(changes: [Change], total: Duration) -> List<Change> {
 // How early a change ends, if another play of its step follows at once.
 pub spec fn micros_cut(change: Change, changes: [Change], total: Duration) -> Int {
   restarts = change.end == total and any first in changes {
-    have_same_target(first, change)
+    first.target() == change.target()
       and first.start == 0s
       and first.from is some(value)
       and value != change.to

@@ -1,11 +1,11 @@
 // Turns a step's changes around in time.
-import ./change { Change }
+import ./change { Change, Target }
 import ./easing { mirror }
 import ./problem { Problem }
-import ./track { have_same_target, have_start_values, start_of }
+import ./track { have_start_values, start_of }
 
 // The changes to each property of each element, in the order that they start.
-type Histories = Map<(Text, Text), List<Change>>
+type Histories = Map<Target, List<Change>>
 
 // Returns each change's mirror image. They keep their order in the list, which tracks are numbered
 // by, so reversing twice gives the same style sheet.
@@ -36,7 +36,7 @@ fn histories_of(changes: [Change]) -> Histories {
 }
 
 fn start_value(change: Change, histories: Histories) -> Text fails Problem {
-  proved require histories.has((change.element, change.property))
+  proved require histories.has(change.target())
 
   if change.from is some(value) { return value }
 
@@ -50,7 +50,7 @@ fn start_value(change: Change, histories: Histories) -> Text fails Problem {
 
 pub spec fn are_mirrored(mirrored: [Change], changes: [Change], total: Duration) -> Bool {
   mirrored.size == changes.size and every i, original in changes {
-    have_same_target(mirrored[i], original)
+    mirrored[i].target() == original.target()
       and mirrored[i].start.micros() == total.micros() - original.end.micros()
       and mirrored[i].end.micros() == total.micros() - original.start.micros()
       and mirrored[i].from == original.to
@@ -72,26 +72,22 @@ spec fn starts_from(value: Text, change: Change, changes: [Change]) -> Bool {
 }
 
 spec fn precedes(earlier: Change, later: Change) -> Bool {
-  have_same_target(earlier, later) and earlier.start < later.start
+  earlier.target() == later.target() and earlier.start < later.start
 }
 
 spec fn are_histories(histories: Histories, changes: [Change]) -> Bool {
-  (every change in changes { histories.has((change.element, change.property)) })
-    and every key, history in histories { is_history(history, key.0, key.1, changes) }
+  (every change in changes { histories.has(change.target()) })
+    and every target, history in histories { is_history(history, target, changes) }
 }
 
-spec fn is_history(history: [Change], element: Text, property: Text, changes: [Change]) -> Bool {
+spec fn is_history(history: [Change], target: Target, changes: [Change]) -> Bool {
   (every j in 0..history.size {
     every i in 0..j { history[i].start <= history[j].start }
   })
     and (every kept in history {
-      kept.element == element
-        and kept.property == property
-        and any change in changes { identical(kept, change) }
+      kept.target() == target and any change in changes { identical(kept, change) }
     })
     and every change in changes {
-      change.element != element
-        or change.property != property
-        or any kept in history { identical(kept, change) }
+      change.target() != target or any kept in history { identical(kept, change) }
     }
 }

@@ -1,5 +1,5 @@
 // Builds the stops of each property of each element.
-import ./change { Change }
+import ./change { Change, Target }
 import ./containment { is_one_word, stays_in_place }
 import ./easing { Easing }
 import ./problem { Place, Problem }
@@ -17,18 +17,16 @@ pub fn build(changes: [Change], total: Duration) -> List<Track> fails Problem {
   claim if succeeds { are_distinct(result) }
   claim if succeeds {
     every change in changes {
-      any track in result { track.is_for(change) }
+      any track in result { track.target() == change.target() }
     }
   }
 
   claim if succeeds {
-    every track in result {
-      track.follows(changes_to(track.element, track.property, changes), total)
-    }
+    every track in result { track.follows(changes_to(track.target(), changes), total) }
   }
 
   groups = changes.group_by(change => (change.element, change.property))
-  prove every key, group in groups { identical(group, changes_to(key.0, key.1, changes)) }
+  prove every key, group in groups { identical(group, changes_to(key, changes)) }
 
   proof playable_by_groups(changes, groups)
   spec entries = groups.entry_list()
@@ -37,9 +35,7 @@ pub fn build(changes: [Change], total: Duration) -> List<Track> fails Problem {
   for _, group in groups {
     invariant built.size + _rest.size() == entries.size
     invariant every i, track in built {
-      track.element == entries[i].key.0
-        and track.property == entries[i].key.1
-        and track.follows(entries[i].value, total)
+      track.target() == entries[i].key and track.follows(entries[i].value, total)
     }
 
     invariant every entry in entries[..built.size] { are_playable(entry.value) }
@@ -47,9 +43,7 @@ pub fn build(changes: [Change], total: Duration) -> List<Track> fails Problem {
     built.push(Track.new(group, total))
   }
 
-  prove every i, entry in entries {
-    built[i].element == entry.key.0 and built[i].property == entry.key.1
-  }
+  prove every i, entry in entries { built[i].target() == entry.key }
 
   built
 }
@@ -58,7 +52,7 @@ pub fn build(changes: [Change], total: Duration) -> List<Track> fails Problem {
 fn Track.new(take changes: List<Change>, total: Duration) -> Track fails Problem {
   require not changes.is_empty()
   proved require every change in changes { change.end <= total }
-  proved require every change in changes { have_same_target(change, changes[0]) }
+  proved require every change in changes { change.target() == changes[0].target() }
 
   claim succeeds == are_playable(old changes)
   claim (fails :overlap(_)) == not are_apart(old changes)
@@ -215,26 +209,24 @@ pub spec fn Track.is_contained(self) -> Bool {
     and every stop in @stops { stays_in_place(stop.value) }
 }
 
-spec fn Track.is_for(self, change: Change) -> Bool {
-  @element == change.element and @property == change.property
-}
+spec fn Track.target(self) -> Target { (@element, @property) }
 
 pub spec fn Track.plays(self, change: Change) -> Bool {
-  @is_for(change) and has_segment_for(@stops, change)
+  @target() == change.target() and has_segment_for(@stops, change)
 }
 
 pub spec fn Track.holds_between(self, changes: [Change]) -> Bool {
-  only_move_during(changes.filter(change => @is_for(change)), @stops)
+  only_move_during(changes_to(@target(), changes), @stops)
 }
 
 pub spec fn Track.waits_for_first_of(self, changes: [Change]) -> Bool {
-  wait_for_first_of(changes.filter(change => @is_for(change)), @stops)
+  wait_for_first_of(changes_to(@target(), changes), @stops)
 }
 
 // Whether no property of an element has two tracks.
 pub spec fn are_distinct(tracks: [Track]) -> Bool {
   every j, b in tracks {
-    every a in tracks[..j] { a.element != b.element or a.property != b.property }
+    every a in tracks[..j] { a.target() != b.target() }
   }
 }
 
@@ -242,9 +234,7 @@ pub spec fn are_distinct(tracks: [Track]) -> Bool {
 pub spec fn never_collide(changes: [Change]) -> Bool {
   every j, b in changes {
     every a in changes[..j] {
-      a.element != b.element
-        or a.property != b.property
-        or min(a.end, b.end) <= max(a.start, b.start)
+      a.target() != b.target() or min(a.end, b.end) <= max(a.start, b.start)
     }
   }
 }
@@ -253,7 +243,7 @@ pub spec fn never_collide(changes: [Change]) -> Bool {
 pub spec fn have_start_values(changes: [Change]) -> Bool {
   every change in changes {
     change.from is not none or any earlier in changes {
-      have_same_target(earlier, change) and earlier.start < change.start
+      earlier.target() == change.target() and earlier.start < change.start
     }
   }
 }
@@ -261,16 +251,12 @@ pub spec fn have_start_values(changes: [Change]) -> Bool {
 // Whether no property has to have two values at one instant.
 pub spec fn agree_where_they_touch(changes: [Change]) -> Bool {
   every a in changes {
-    every b in changes { not have_same_target(a, b) or can_follow(a, b) }
+    every b in changes { a.target() != b.target() or can_follow(a, b) }
   }
 }
 
 spec fn can_follow(first: Change, next: Change) -> Bool {
   first.end != next.start or next.from is none or next.from == first.to
-}
-
-pub spec fn have_same_target(a: Change, b: Change) -> Bool {
-  a.element == b.element and a.property == b.property
 }
 
 pub spec fn are_playable(changes: [Change]) -> Bool {
@@ -279,8 +265,8 @@ pub spec fn are_playable(changes: [Change]) -> Bool {
   never_collide(changes) and have_start_values(changes) and agree_where_they_touch(changes)
 }
 
-spec fn changes_to(element: Text, property: Text, changes: [Change]) -> [Change] {
-  changes.filter(change => change.element == element and change.property == property)
+spec fn changes_to(target: Target, changes: [Change]) -> [Change] {
+  changes.filter(change => change.target() == target)
 }
 
 // All that's claimed of a track, given the changes to its own property of its own element.
@@ -295,9 +281,9 @@ spec fn Track.follows(self, changes: [Change], total: Duration) -> Bool {
     and every change in changes { @plays(change) }
 }
 
-proof fn playable_by_groups(changes: [Change], groups: Map<(Text, Text), List<Change>>) {
-  require every key, group in groups { identical(group, changes_to(key.0, key.1, changes)) }
-  require every change in changes { groups.has((change.element, change.property)) }
+proof fn playable_by_groups(changes: [Change], groups: Map<Target, List<Change>>) {
+  require every key, group in groups { identical(group, changes_to(key, changes)) }
+  require every change in changes { groups.has(change.target()) }
 
   claim never_collide(changes) == every _, group in groups { never_collide(group) }
   claim have_start_values(changes) == every _, group in groups { have_start_values(group) }
