@@ -372,30 +372,27 @@ pub proof fn back_and_forth_hides_no_flaw(step: Timeline, count: Int, gap: Durat
 }
 
 // Whether keyframes can play this timeline.
-spec fn Timeline.is_sound(self) -> Bool {
-  tracks.are_playable(@changes) and every a in @changes {
-    every b in @changes {
-      a.element != b.element or not clashes.clash(a.property, b.property)
-    }
-  }
-}
+spec fn Timeline.is_sound(self) -> Bool { tracks.are_playable(@changes) and not @has_clash() }
 
 // Whether this timeline has an overlap, two values at once or a clash.
 spec fn Timeline.has_conflict(self) -> Bool {
-  not tracks.never_collide(@changes)
-    or not tracks.agree_where_they_touch(@changes)
-    or any a in @changes {
-      any b in @changes {
-        a.element == b.element and clashes.clash(a.property, b.property)
-      }
+  not tracks.never_collide(@changes) or not tracks.agree_where_they_touch(@changes) or @has_clash()
+}
+
+spec fn Timeline.has_clash(self) -> Bool {
+  any a in @changes {
+    any b in @changes {
+      a.element == b.element and clashes.clash(a.property, b.property)
     }
+  }
 }
 
 // Whether this timeline's changes, from an index on, are a step's, later by some microseconds. Each
 // has an index of its own, so two equal changes can't be kept as one.
 spec fn Timeline.plays(self, step: Timeline, index: Int, micros: Int) -> Bool {
-  0 <= index <= @changes.size - step.changes.size
-    and every i, original in step.changes { @changes[index + i].is_delayed(original, micros) }
+  0 <= index <= @changes.size - step.changes.size and every i, original in step.changes {
+    @changes[index + i].is_delayed(original, micros, cut: 0)
+  }
 }
 
 // The same, for a play of a repeat that another play follows, where a restart can end a change
@@ -403,7 +400,7 @@ spec fn Timeline.plays(self, step: Timeline, index: Int, micros: Int) -> Bool {
 spec fn Timeline.replays(self, step: Timeline, index: Int, micros: Int, gap: Duration) -> Bool {
   0 <= index <= @changes.size - step.changes.size and every i, original in step.changes {
     cut = if gap == 0s { restart.micros_cut(original, step.changes, step.duration) } else { 0 }
-    @changes[index + i].is_delayed_and_cut(original, micros, cut)
+    @changes[index + i].is_delayed(original, micros, cut)
   }
 }
 

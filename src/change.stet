@@ -17,14 +17,8 @@ pub type Target = (Text, Text)
 
 pub spec fn Change.target(self) -> Target { (@element, @property) }
 
-pub spec fn Change.is_delayed(self, original: Change, micros: Int) -> Bool {
-  @start.micros() == original.start.micros() + micros
-    and @end.micros() == original.end.micros() + micros
-    and identical(self, Change { ..original, start: @start, end: @end })
-}
-
-// The same, but it ends some microseconds early.
-pub spec fn Change.is_delayed_and_cut(self, original: Change, micros: Int, cut: Int) -> Bool {
+// Whether this is another change, later by some microseconds, and with some cut from its end.
+pub spec fn Change.is_delayed(self, original: Change, micros: Int, cut: Int) -> Bool {
   @start.micros() == original.start.micros() + micros
     and @end.micros() == original.end.micros() + micros - cut
     and identical(self, Change { ..original, start: @start, end: @end })

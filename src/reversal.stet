@@ -17,6 +17,12 @@ pub fn mirror_all(changes: [Change], total: Duration) -> List<Change> fails Prob
   claim if succeeds { are_mirrored(result, changes, total) }
 
   histories = histories_of(changes)
+
+  // A change's previous one in its history is its previous one in the whole step.
+  prove every change in changes {
+    if start_value(change, histories) returns value { starts_from(value, change, changes) }
+  }
+
   changes.map(change => Change {
     ..change,
     from: change.to,

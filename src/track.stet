@@ -56,22 +56,18 @@ fn Track.new(take changes: List<Change>, total: Duration) -> Track fails Problem
 
   claim succeeds == are_playable(old changes)
   claim (fails :overlap(_)) == not are_apart(old changes)
-  claim if succeeds {
-    every change in old changes { result.plays(change) }
-  }
-
-  claim if succeeds { only_move_during(old changes, result.stops) }
-  claim if succeeds { wait_for_first_of(old changes, result.stops) }
-  claim if succeeds and are_contained(old changes) { result.is_contained() }
   claim if succeeds { result.follows(old changes, total) }
 
   changes.sort_by_int(change => change.start.micros())
   refuse_overlaps(changes)
-  Track {
-    element: changes[0].element,
-    property: changes[0].property,
-    stops: stops_for(changes, total),
-  }
+  stops = stops_for(changes, total)
+
+  // What `stops_for` claims of the sorted changes holds in the order that they were given, too.
+  prove every change in old changes { has_segment_for(stops, change) }
+  prove only_move_during(old changes, stops)
+  prove wait_for_first_of(old changes, stops)
+
+  Track { element: changes[0].element, property: changes[0].property, stops }
 }
 
 fn refuse_overlaps(changes: [Change]) fails Problem {
