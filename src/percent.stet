@@ -19,14 +19,15 @@ pub type Total = Duration where 0s < it <= longest_total
 type Grid { total: Total, parts: Int, decimals: Int }
   claim 0 <= @decimals <= 16 and @parts == 100 * 10.power(@decimals)
 
-// Returns the finest grid for a total, or one with fewer decimals if there's a limit.
-fn Grid.new(total: Total, most_decimals: Int?) -> Grid {
-  proved require (most_decimals else 0) >= 0
+// Returns the grid with the fewest decimals that any time is rounded to. Those are the ones that
+// are wanted, unless none are, or the finest grid has fewer.
+fn Grid.coarsest(total: Total, wanted: Int?) -> Grid {
+  proved require (wanted else 0) >= 0
 
-  claim result.total == total and result.is_finest_within(most_decimals)
+  claim result.total == total and result.is_coarsest_for(wanted)
 
   var grid = Grid { total, parts: 100, decimals: 0 }
-  while not grid.is_finest() and most_decimals != grid.decimals { grid = grid.finer() }
+  while not grid.is_finest() and wanted != grid.decimals { grid = grid.finer() }
   grid
 }
 
@@ -56,7 +57,7 @@ fn Grid.confuses(self, time: Duration, others: [Duration]) -> Bool {
   others.any(other => other != time and @position(other) == @position(time))
 }
 
-// Whether a time's position is too far from it.
+// Whether a time's position is more than 8 ms from it.
 fn Grid.misplaces(self, time: Duration) -> Bool {
   proved require 0s <= time <= @total
 
@@ -74,7 +75,7 @@ pub type Scale {
   times: List<Duration>,  // The times that have to be told apart, in order.
   coarsest: Grid,
 }
-  claim @coarsest.total == @total and @coarsest.is_finest_within(@wanted)
+  claim @coarsest.total == @total and @coarsest.is_coarsest_for(@wanted)
   claim every time in @times { 0s <= time <= @total }
   claim every j, later in @times {
     every earlier in @times[..j] { earlier < later }
@@ -84,11 +85,11 @@ pub type Scale {
 pub fn Scale.new(total: Total) -> Scale {
   claim result.is_for(total, none, [])
 
-  Scale { total, wanted: none, times: [], coarsest: Grid.new(total, most_decimals: none) }
+  Scale { total, wanted: none, times: [], coarsest: Grid.coarsest(total, wanted: none) }
 }
 
 // Returns a scale that only goes beyond some decimals where it has to, to keep these times apart
-// and near their places.
+// and within 8 ms of their places.
 pub fn Scale.shortened(total: Total, decimals: Int, take times: List<Duration>) -> Scale {
   require decimals >= 0
   proved require every time in times { 0s <= time <= total }
@@ -97,7 +98,7 @@ pub fn Scale.shortened(total: Total, decimals: Int, take times: List<Duration>) 
 
   times.sort_by_int(time => time.micros())
   times.dedup()
-  Scale { total, wanted: decimals, times, coarsest: Grid.new(total, most_decimals: decimals) }
+  Scale { total, wanted: decimals, times, coarsest: Grid.coarsest(total, wanted: decimals) }
 }
 
 // Returns the percentage at a time, such as "37.5%".
@@ -110,7 +111,7 @@ pub fn Scale.percentage(self, time: Duration) -> Text {
   "{numeral.write(grid.position(time), grid.decimals)}%"
 }
 
-// Returns the coarsest grid on which a time has a position to itself, and near enough to it.
+// Returns the coarsest grid on which a time has a position to itself, and moves by at most 8 ms.
 fn Scale.grid_for(self, time: Duration) -> Grid {
   require 0s <= time <= @total
 

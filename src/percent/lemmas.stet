@@ -1,11 +1,32 @@
 // The arithmetic that the proofs need. Nothing outside this module relies on it.
 part of percent
 
-proof fn equal_fractions_are_as_near(a: Int, b: Int, c: Int, d: Int, time: Int, total: Int) {
-  require b > 0, d > 0, a * d == c * b
+// Printing a rounded time drops its trailing zeros, which moves it no further.
+proof fn text_is_as_close_as_its_rounding(text: [u8], time: Duration, total: Total) {
+  claim every decimals: Int {
+    units = rounded(time.micros(), total.micros(), decimals)
+    (share, printed) = (share_of(units, decimals), share_in(text))
+    if reads_as(text, units, decimals) {
+      (if share.is_within_8ms(time, total) { printed.is_within_8ms(time, total) })
+        and (if tell_microseconds_apart(decimals, total) { printed.keeps_microsecond(time, total) })
+    }
+  } by {
+    spec rounding = share_of(rounded(time.micros(), total.micros(), decimals), decimals)
 
-  claim if is_near(c, d, time, total) { is_near(a, b, time, total) }
-  claim if is_within_8ms(c, d, time, total) { is_within_8ms(a, b, time, total) }
+    // Rounding moves a time by at most half a part.
+    prove 2 * rounding.distance(time, total) <= total.micros()
+    equal_shares_are_as_close(share_in(text), rounding, time, total)
+  }
+}
+
+proof fn equal_shares_are_as_close(a: Share, b: Share, time: Duration, total: Duration) {
+  require a.whole > 0, b.whole > 0, a.part * b.whole == b.part * a.whole
+
+  claim if b.keeps_microsecond(time, total) { a.keeps_microsecond(time, total) }
+  claim if b.is_within_8ms(time, total) { a.is_within_8ms(time, total) }
+
+  // The two distances are equal, once they're in the same units.
+  prove a.distance(time, total) * b.whole == b.distance(time, total) * a.whole
 }
 
 proof fn rounding_keeps_order(total: Int, decimals: Int) {

@@ -67,63 +67,17 @@ pub proof fn both_ends_are_exact(text: [u8], time: Duration, scale: Scale) {
 pub proof fn no_stop_strays_from_its_time(text: [u8], time: Duration, scale: Scale) {
   require marks(text, time, scale)
 
-  spec number = number_in(text)
+  claim share_in(text).is_within_8ms(time, scale.total)
 
-  claim is_within_8ms(
-    numerator(number),
-    100 * denominator(number),
-    time.micros(),
-    scale.total.micros(),
-  )
-
-  total = scale.total.micros()
-  prove every decimals: Int {
-    if scale.needs(decimals, time)
-        and reads_as(text, rounded(time.micros(), total, decimals), decimals) {
-      is_within_8ms(numerator(number), 100 * denominator(number), time.micros(), total)
-    }
-  } by {
-    equal_fractions_are_as_near(
-      numerator(number),
-      100 * denominator(number),
-      rounded(time.micros(), total, decimals),
-      100 * 10.power(decimals),
-      time.micros(),
-      total,
-    )
-  }
+  text_is_as_close_as_its_rounding(text, time, scale.total)
 }
 
-// Unless it's shortened, a percentage is nearer to its time than to any other microsecond.
+// Unless it's shortened, a percentage is closer to its time than to any other microsecond.
 pub proof fn a_full_percentage_keeps_its_microsecond(text: [u8], time: Duration, scale: Scale) {
   require marks(text, time, scale)
   require if scale.wanted is some(wanted) { tell_microseconds_apart(wanted, scale.total) }
 
-  spec number = number_in(text)
+  claim share_in(text).keeps_microsecond(time, scale.total)
 
-  claim is_near(numerator(number), 100 * denominator(number), time.micros(), scale.total.micros())
-
-  total = scale.total.micros()
-  prove every decimals: Int {
-    if tell_microseconds_apart(decimals, scale.total)
-        and reads_as(text, rounded(time.micros(), total, decimals), decimals) {
-      is_near(numerator(number), 100 * denominator(number), time.micros(), total)
-    }
-  } by {
-    // Rounding moves a time by at most half a part, and no part is longer than a microsecond.
-    prove is_near(
-      rounded(time.micros(), total, decimals),
-      100 * 10.power(decimals),
-      time.micros(),
-      total,
-    )
-    equal_fractions_are_as_near(
-      numerator(number),
-      100 * denominator(number),
-      rounded(time.micros(), total, decimals),
-      100 * 10.power(decimals),
-      time.micros(),
-      total,
-    )
-  }
+  text_is_as_close_as_its_rounding(text, time, scale.total)
 }

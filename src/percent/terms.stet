@@ -12,9 +12,9 @@ spec fn tell_microseconds_apart(decimals: Int, total: Duration) -> Bool {
   100 * 10.power(decimals) >= total.micros()
 }
 
-spec fn Grid.is_finest_within(self, most_decimals: Int?) -> Bool {
-  (tell_microseconds_apart(@decimals, @total) or most_decimals == @decimals)
-    and (if most_decimals is some(most) { @decimals <= most } else { true })
+spec fn Grid.is_coarsest_for(self, wanted: Int?) -> Bool {
+  (tell_microseconds_apart(@decimals, @total) or wanted == @decimals)
+    and (if wanted is some(asked) { @decimals <= asked } else { true })
     and every fewer in 0..@decimals { not tell_microseconds_apart(fewer, @total) }
 }
 
@@ -39,12 +39,13 @@ spec fn Scale.are_enough(self, decimals: Int, time: Duration) -> Bool {
   tell_microseconds_apart(decimals, @total)
     or (@wanted is some(wanted)
       and decimals >= wanted
-      and is_within_8ms(units, 100 * 10.power(decimals), time.micros(), total)
+      and share_of(units, decimals).is_within_8ms(time, @total)
       and every other in @times {
         other == time or rounded(other.micros(), total, decimals) != units
       })
 }
 
+// Whether some decimals are the fewest that are enough for a time.
 spec fn Scale.needs(self, decimals: Int, time: Duration) -> Bool {
   decimals >= 0
     and @are_enough(decimals, time)
@@ -69,15 +70,30 @@ spec fn reads_as(text: [u8], units: Int, decimals: Int) -> Bool {
     and numerator(number) * 10.power(decimals) == units * denominator(number)
 }
 
-spec fn is_near(part: Int, whole: Int, time: Int, total: Int) -> Bool {
-  2 * (part * total - time * whole).abs() < whole
-    and (time != 0 or part == 0)
-    and (time != total or part == whole)
+// The fraction part / whole of a total, which is what a percentage stands for.
+spec data Share { part: Int, whole: Int }
+
+spec fn share_of(units: Int, decimals: Int) -> Share {
+  Share { part: units, whole: 100 * 10.power(decimals) }
 }
 
-// Whether part / whole of a total is within 8 ms of a time. Both are in microseconds.
-spec fn is_within_8ms(part: Int, whole: Int, time: Int, total: Int) -> Bool {
-  (part * total - time * whole).abs() <= 8000 * whole
+spec fn share_in(percentage: [u8]) -> Share {
+  number = number_in(percentage)
+  Share { part: numerator(number), whole: 100 * denominator(number) }
+}
+
+// How far this share of a total is from a time, in microseconds times `whole`.
+spec fn Share.distance(self, time: Duration, total: Duration) -> Int {
+  (@part * total.micros() - time.micros() * @whole).abs()
+}
+
+spec fn Share.is_within_8ms(self, time: Duration, total: Duration) -> Bool {
+  @distance(time, total) <= 8000 * @whole
+}
+
+// Whether this share of a total is less than half a microsecond from a time.
+spec fn Share.keeps_microsecond(self, time: Duration, total: Duration) -> Bool {
+  2 * @distance(time, total) < @whole
 }
 
 // Whether one printed percentage is a smaller number than another.
