@@ -1,9 +1,21 @@
 # keyframes
 
-A Stet package that compiles sequential, parallel and staggered animations into CSS keyframes. You
-describe steps, and it works out the times, the held values and the percentages.
+This Stet package turns the steps of an animation into CSS keyframes. You say "fade in the title,
+and then slide in each card", and it works out the times, the percentages and the values that hold
+in between. If two changes would fight over a property, it refuses them and tells you where.
 
-Add it to your project with `stet add PATH/TO/keyframes design/keyframes`.
+## Your first style sheet
+
+Run these commands in this package's folder. They create a program beside it, and add the package.
+
+```sh
+package=$PWD
+stet new ../intro tool empty
+cd ../intro
+stet add "$package" design/keyframes
+```
+
+Replace the new program's src/main.stet with this.
 
 ```stet
 import design/keyframes { change, sequence, stagger }
@@ -19,7 +31,14 @@ fn main() {
 }
 ```
 
-That prints three `@keyframes` rules, and a rule for each element. These are the first card's:
+Then run it.
+
+```sh
+stet run src/main.stet > intro.css
+```
+
+The file intro.css now has a `@keyframes` rule for each of the three changes, and a rule for each
+element. These two are the first card's.
 
 ```css
 @keyframes intro-2 {
@@ -34,9 +53,13 @@ That prints three `@keyframes` rules, and a rule for each element. These are the
 }
 ```
 
-For a page to open in a browser, run `stet run demo/main.stet > demo.html`.
+To watch an animation, run `stet run demo/main.stet > demo.html` in this package's folder, and open
+that page in a browser.
 
-## Calls
+## Composing steps
+
+Every step is a `Timeline`, and any timeline can be a step in a larger one. The package gives each
+property of each element a *track*, which is a list of *stops* that each have a time and a value.
 
 | Call | What it does |
 |-|-|
@@ -52,27 +75,11 @@ For a page to open in a browser, run `stet run demo/main.stet > demo.html`.
 | `timeline.css(name, repeat = :times(1), decimals = none)` | Returns the style sheet. `repeat` can also be `:forever`, and `decimals` shortens the percentages. |
 | `timeline.tracks()` | Returns each property's stops as data. |
 
-The first eight return a `Timeline`, which can be a step in another. An easing is `:linear`, `:ease`,
-`:ease_in`, `:ease_out`, `:ease_in_out`, `:cubic_bezier(x1, y1, x2, y2)`, `:steps(n)` or
-`:early_steps(n)`. A change with `:early_steps(1)` sets its value at once.
+An easing is `:linear`, `:ease`, `:ease_in`, `:ease_out`, `:ease_in_out`,
+`:cubic_bezier(x1, y1, x2, y2)`, `:steps(n)` or `:early_steps(n)`. A change with `:early_steps(1)`
+sets its value at once.
 
-## Selectors, properties and values
-
-Selectors that differ only in their spacing, such as `ul>li` and `ul > li`, are one element. Outside
-brackets, strings and escapes, a run of white space becomes one space, and `>`, `+` and `~` get one
-between them and their neighbors. Sheets, tracks and messages about a timeline use that spelling. The
-one space that may end a hex escape belongs to the escape, so `#\31 a` is the id `1a`. Any other
-difference makes two elements, as with `DIV` and `div`, or `:is(a>b)` and `:is(a > b)`.
-
-A property's case is ignored, but it's refused if it has a capital directly after a small letter, as
-`backgroundColor` does, or any character beyond ASCII. None of that applies to a custom property,
-such as `--myColor`.
-
-A selector or a value can have escapes, in hex or not, as `.grid-cols-\[1fr\2c 2fr\]` does. Outside a
-string, one that stands for an ASCII letter is refused, since it could disguise `url(`. So is a
-backslash at the very end, or in a URL without quotes.
-
-## Reversing and repeating
+This program repeats and reverses its steps.
 
 ```stet
 import design/keyframes { back_and_forth, change, repeat, reverse, sequence }
@@ -93,51 +100,64 @@ fn main() {
 }
 ```
 
-**`reverse`** lasts as long as its step, pauses included. Each change keeps its length, swaps its
-values, and starts as long after the start as it ended before the end.
-- `:ease_in` swaps with `:ease_out`, `:steps` with `:early_steps`, and `:ease` with the curve
-  (0.75, 0, 0.75, 0.9). Any other curve becomes (1−x2, 1−y2, 1−x1, 1−y1), rounded to nine decimals.
-  `:linear` and `:ease_in_out` stay.
-- A change with `from: none` takes that value from the property's previous change in time, which has
-  to be within the step.
-- Values hold between changes as always, so a jump after a pause still comes after the pause.
+## What's proved
 
-**`repeat`** puts no gap after the last play, so one play is the step itself. A change with
-`from: none` continues from the play before.
-- A property *restarts* if its last change in one play ends just as its first in the next starts,
-  from a different value, as `spin` does. The earlier change then **ends 0.1 ms early**, and its
-  value holds until the jump. Nothing else is shortened or moved, and the final play is whole.
-- If that change lasts 0.1 ms or less, the jump is refused, as any other is.
+The compiler proves these rules for every call that returns.
 
-**`back_and_forth`** starts forward, and shortens nothing. With two plays or more, it's refused
-whenever `reverse` is.
+- **Each change happens when you said.** A composed timeline has each of its steps' changes once, at
+  the right time, and no others. It lasts until all its steps have ended.
+- **A reversed step mirrors the original's times and values,** and lasts as long.
+- **Plays never drift.** If a step has no overlap, each play starts one step's length and one gap
+  after the one before it starts. A back and forth alternates between the step and its reverse. Only
+  a [restart](#reversing-and-repeating) shortens a change, and the final play is whole.
+- **Two changes to the same property of an element never overlap** in a track or a sheet. Reversing
+  or repeating a step can't hide an overlap, a clash or two values at once.
+- **Each change keeps its times, values and easing,** as two neighboring stops in its property's one
+  track. Each stop becomes one keyframe.
+- **A value holds still between its changes.** It only jumps when a change starts, to that change's
+  `from`. Until its first change, a property has the value that this change starts from.
+- **Percentages strictly increase from 0% to 100%.** Throughout a sheet, a later time gets a larger
+  percentage, and stops at the same time get equal ones.
+- **No stop is printed more than 8 ms from its time,** and each is
+  [rounded as described below](#percentages). By default, a percentage is closer to its stop's time
+  than to any other microsecond.
+- **Identical tracks share one `@keyframes` rule.** Tracks that differ in their property, a time, a
+  value or a printed easing never do. No such rule is unused, and no two have the same name.
+- **Each element plays just its own tracks,** with the timeline's exact duration and the `repeat`
+  that you asked for.
+- **Your text stays in its place.** No name, selector, property or value can end its declaration or
+  its rule, contain `</style`, or leave a bracket, a string, a URL, an escape or a comment open.
+  That's proved of each piece by itself, against the model of a browser in src/containment.stet.
+- **A call fails only for a reason under [Refusals](#refusals).** Which properties clash, and which
+  harmless text passes the checks, are only tested.
 
-The result of `repeat` or `back_and_forth` can have **at most 1,000,000 changes**. They're refused at
-once for the first that applies of a count below 1, a negative gap, a result that's too long, and too
-many changes. A step with no changes returns at once, whatever the count.
+It's also proved that no index, sum or range check inside the package can fail. A call can still
+panic if it runs out of memory or you pass a [computed number](#computed-counts-and-curves) that's
+out of range. The four `panic` calls in src/ aren't proved to be unreachable.
 
-## Shorter percentages
+## What's only tested
 
-By default, percentages have enough decimals to tell every microsecond apart. You can ask for fewer,
-with any `repeat`. For three changes of 100 ms each:
+No test uses a real browser.
 
-| Call | Stops |
-|-|-|
-| `timeline.css("intro")` | 0%, 33.3333%, 66.6667%, 100% |
-| `timeline.css("intro", decimals: 2)` | 0%, 33.33%, 66.67%, 100% |
-| `timeline.css("intro", :forever, decimals: 0)` | 0%, 33%, 67%, 100% |
+- The tests parse and play the sheets of generated timelines, and compare them with a slow model.
+  That covers how easings are spelled and mirrored, and that repeated steps play when they should.
+- A second model checks that `decimals` changes nothing but the percentages, and that trailing zeros
+  are dropped.
+- A separate CSS parser checks that a whole sheet survives hostile text, and that a respaced selector
+  means what it did.
+- Examples and generated text check which selectors, properties, values and escapes are accepted, and
+  how they're spelled in the sheet.
+- Clashes are tried against a model of the writing modes, and lists of names that were written by hand.
+- Tests alone check which problem a refusal reports, the place that it names, and the order of tracks
+  and rules.
 
-- Each stop's exact share of the duration is rounded to the nearest. A half goes up, and trailing
-  zeros are dropped. Nothing else in the sheet changes.
-- It only shortens, so asking for as many decimals as the default, or more, gives the default sheet.
-- **A stop gets more decimals if it would move by more than 8 ms, or round to the same number as a
-  stop at another time,** anywhere in the sheet. It gets the fewest at which it does neither, and the
-  other stops stay short. So with 0 decimals, two 1-second spins and a 9-second pause have stops at
-  0%, 9.09%, 9.091%, 18.2% and 100%. The first spin ends 0.1 ms before the second starts, and 18%
-  would end the second 20 ms early.
-- Stops at the same time get the same percentage throughout the sheet.
+To check it all yourself, run `stet prove --thorough` and then `stet test --thorough --scripts`.
 
-## What's refused
+## Fine points
+
+[NOTES.md](NOTES.md) has the rules that are finer still.
+
+### Refusals
 
 A call fails with a `Problem`, which prints as a message such as
 `opacity of #title at 200ms: a change starts before another has ended`.
@@ -153,126 +173,59 @@ A call fails with a `Problem`, which prints as a message such as
 | `:count_not_positive`, `:too_many_changes` | `repeat` or `back_and_forth` has a count below 1, or would have more than 1,000,000 changes. |
 | `:negative_decimals` | `css` is asked for fewer than 0 decimals. |
 
-## What it can't check
+### Reversing and repeating
 
-- Each timeline on a page needs its own name, and an element can only play one timeline at a time.
-- Always use the same selector for an element. If two match it, a browser plays only one's tracks.
-- A malformed selector, such as `#1` or `a >`, isn't noticed. A browser ignores that element's rule.
-- It can't tell `/*` in a URL from a comment, so such a URL needs quotes, as in `url("a/*/b.png")`.
-- It doesn't know whether a property exists or takes your values. Its table of shorthands and older
-  names may lack some.
-- It accepts two properties that are only the same on some pages, such as `margin-inline-start` and
-  `margin-left`, and a property beside its prefixed form. One of them may hide the other.
-- It accepts some prefixed properties beside a standard one that sets the same thing under another
-  name, such as `-webkit-margin-start` with `margin-inline`, `-webkit-border-start-color` with
-  `border-color`, and `-webkit-transform-origin-x` with `transform-origin`.
-- A browser may round percentages, and so merge stops that are under a ten-millionth of the timeline
-  apart.
-- The text is for a CSS file or HTML's `<style>`. A value can have markup in it, so escape the text
-  before you put it in an SVG's `<style>`.
+`reverse` keeps a step's pauses. Each change swaps its values, and starts as long after the start as
+it ended before the end. A jump that came after a pause still comes after it. A change with
+`from: none` takes that value from the property's previous change in time.
 
-## What's proved
+Reversing swaps `:ease_in` with `:ease_out`, `:steps` with `:early_steps`, and `:ease` with the curve
+(0.75, 0, 0.75, 0.9). Any other curve becomes (1−x2, 1−y2, 1−x1, 1−y1), rounded to nine decimals.
+`:linear` and `:ease_in_out` stay as they are.
 
-No index, sum or range check inside the package can fail. That leaves one `panic` each in
-src/percent.stet and src/syntax.stet and two in src/easing.stet, the arguments under "What's checked
-at run time", and running out of memory.
+`repeat` puts no gap after the last play, so one play is the step itself. A change with `from: none`
+continues from the play before. A property *restarts* if its last change in one play ends just as
+its first in the next starts from a different value, as `spin` does above. The earlier change then
+ends 0.1 ms early, and its value holds until the jump. If that change lasts 0.1 ms or less, the jump
+is refused.
 
-The rules below hold for every call that returns, with two limits:
-- An element is a selector as it's printed. So an overlap between `DIV` and `div` isn't found.
-- Times are exact in a timeline and its tracks, but a sheet rounds them to percentages. With few
-  `decimals`, each stop can move by up to 8 ms, so a restart's 0.1 ms hold can grow to about 16 ms.
+`back_and_forth` starts forward, and shortens nothing. With two plays or more, it's refused whenever
+`reverse` is.
 
-**Composing**
-- A sequence, a parallel group, a stagger or an `add` has each of its steps' changes once, at the
-  right time, and no others. It lasts until all its steps have ended.
-- These calls are refused only for a negative gap or offset, or a result that's too long. `parallel`
-  never is.
+### Percentages
 
-**Reversing and repeating**
-- A reversed step lasts as long as the step. It has each of its changes once, at the mirrored time and
-  with its values swapped, and no others. Mirroring the easings is only tested.
-- In a step that's reversed, `from: none` stands for the value that the property's previous change
-  ends with. `reverse` is refused exactly when that previous change is missing.
-- `tracks` accepts a reversed step exactly when it accepts the step.
-- If a step has no overlap, its plays never drift: each starts one step's length and one gap after the
-  one before it starts. The result has each play's changes once and no others, and lasts until the
-  last play ends.
-- In a repeat of such a step, only a change that makes room for a restart ends early, by exactly
-  0.1 ms. The final play is whole.
-- A back and forth alternates between the whole step and its whole reverse.
-- `repeat` and `back_and_forth` are refused exactly when the count, the gap, the length or the number
-  of changes is out of range, or a back and forth needs a reverse that's refused.
-- If a step has an overlap, a clash or two values at once, `tracks` refuses every repeat and every
-  back and forth of it.
+A percentage is its stop's exact share of the duration, rounded once. A half goes up, and trailing
+zeros are dropped. By default, it's rounded to the fewest decimals that tell all the timeline's
+microseconds apart, so three changes of 100 ms have stops at 0%, 33.3333%, 66.6667% and 100%. With
+`css("intro", decimals: 0)`, they're at 0%, 33%, 67% and 100%. Asking for more decimals than the
+default changes nothing.
 
-**Tracks**
-- `tracks` is refused exactly when two changes overlap, a property has no value to start from or
-  needs two at once, or two properties clash. Which properties clash is only tested.
-- Each property that's changed on an element has one track, and there are no other tracks.
-- The times of a track's stops strictly increase, from 0 to the timeline's duration.
-- Each change becomes two neighboring stops in its track, with its times, values and easing.
-- Between changes, a value holds still. It only jumps when a change starts, to that change's `from`.
-- Until its first change, a property has the value that this change starts from.
+A stop gets more decimals than you asked for if it would move by more than 8 ms, or round to the same
+number as a stop at another time, anywhere in the sheet. It gets the fewest at which it does neither,
+and the other stops stay short. That limit is for each stop, so a restart's 0.1 ms hold can grow to
+about 16 ms.
 
-**The text that `css` returns**
-- `css` is refused exactly when `tracks` is, when the name fails its check, or when `decimals` is
-  negative.
-- Each track has a definition (a `@keyframes` rule) with one keyframe for each stop. A keyframe has
-  its stop's value, and the easing of the change that starts there. A hold that ends in a jump has
-  `step-end`.
-- A printed percentage is its stop's exact share of the duration, rounded with a half going up.
-- It's rounded to the decimals that you asked for, or the fewest more that both tell it from the
-  stops at other times and keep it within 8 ms. It never has more than the default.
-- No stop is printed more than 8 ms from its time.
-- Percentages run from exactly 0% to exactly 100%. Throughout the sheet, a later time gets a larger
-  one, and stops at the same time get equal ones.
-- With the default decimals, a percentage is nearer to its stop's time than to any other microsecond.
-- Identical tracks share one definition. Tracks that differ in their property, a time, a value or a
-  printed easing never do. No definition is unused, and no two have the same name.
-- Each element has one rule, which lists each of its own tracks once and no others. All of them have
-  the timeline's exact duration, and the `repeat` that was asked for.
+### Selectors, properties and values
 
-**Names and values**
-- No selector or value in that text can end its declaration or its rule, contain `</style`, or leave
-  a bracket, a string, a URL, an escape or a comment open. The animation's name and the properties
-  have only letters, digits, `-`, `_` and characters beyond ASCII.
-- That's proved of each piece by itself, against the description of a browser's tokenizer in
-  src/containment.stet. That the whole sheet then parses as it should is only tested.
+Selectors that differ only in their spacing, such as `ul>li` and `ul > li`, are one element. Outside
+brackets, strings and escapes, a run of white space becomes one space, and `>`, `+` and `~` get one
+between them and their neighbors. Sheets, tracks and messages about a timeline use that spelling. The
+one space that may end a hex escape belongs to the escape, so `#\31 a` is the id `1a`. Any other
+difference makes two elements, as with `DIV` and `div`, or `:is(a>b)` and `:is(a > b)`.
 
-## What's only tested
+A property's case is ignored, but it's refused if it has a capital directly after a small letter, as
+`backgroundColor` does, or any character beyond ASCII. None of that applies to a custom property,
+such as `--myColor`.
 
-No test uses a real browser.
+A selector or a value can have escapes, in hex or not, as `.grid-cols-\[1fr\2c 2fr\]` does. Outside a
+string, one that stands for an ASCII letter is refused, since it could disguise `url(`. So is a
+backslash at the very end, or in a URL without quotes.
 
-- **That the text plays as it should.** The proof stops at the format in src/printer.stet, and
-  doesn't cover how an easing is spelled. The tests parse the CSS of generated timelines, play it,
-  and compare it with a separate model. Those use every call, every kind of easing and `repeat`.
-- **That asking for decimals leaves every byte but the percentages alone,** and that trailing zeros
-  are dropped. Shortened sheets are compared with default ones whose percentages the model rewrote.
-- **Mirrored easings,** by examples and generated curves, and by working out what a step and its
-  reverse show at mirrored times.
-- **That a repeat or a back and forth has tracks when it should,** against the same model. A script
-  takes a million changes through each of the three calls.
-- **That hostile text leaves the rest of the sheet alone.** Generated names and values have to be
-  refused, or else be found in their places by a separate CSS parser. That also covers the refusal
-  of a list of selectors.
-- **That every spacing of a selector is printed in one way, and means what it did.** Generated
-  selectors are spaced at random, and that parser has to find the same tokens before and after.
-- **Which spellings of a property are accepted,** with every capitalization of some names, and
-  generated characters beyond ASCII.
-- **Which properties clash.** Every pair of a box's sides and corners is compared with a model of the
-  writing modes. Other properties are tried against their namesakes, under their older names and
-  with mixed vendors' prefixes. The lists of names were written by hand.
-- **Which problem a refusal reports,** and the place that it names.
-- **By examples alone:** that real names and values are accepted, that the `animation` properties are
-  refused, what `all` sets, and the order of tracks, definitions and rules.
+### Computed counts and curves
 
-## What's checked at run time
-
-The numbers in an easing and in `:times(n)`. One that's out of range, such as a curve's x outside 0
-to 1 or a count below 1, is a panic.
-
-So check a computed number first, with `StepCount.of`, `PlayCount.of`, `CurveX.of` or `CurveY.of`. Each
-returns none if the number is out of range, which for a curve's y means that it isn't finite.
+A number that's out of range in an easing or in `:times(n)` is a panic. A count has to be at least 1,
+a curve's x has to be from 0 to 1, and its y has to be finite. So check a computed number first, with
+`StepCount.of`, `PlayCount.of`, `CurveX.of` or `CurveY.of`, which return none if it's out of range.
 
 ```stet
 import design/keyframes { CurveX, CurveY, Easing, PlayCount, StepCount, change }
@@ -291,3 +244,21 @@ fn overshoot(x: F64, y: F64) -> Easing {
   :cubic_bezier(x1, y1, 0.64, 1.0)
 }
 ```
+
+### What the package can't check
+
+- Each timeline on a page needs its own name, and an element can only play one timeline at a time.
+- Always use the same selector for an element. If two match it, a browser plays only one's tracks.
+- A malformed selector, such as `#1` or `a >`, isn't noticed. A browser ignores that element's rule.
+- It can't tell `/*` in a URL from a comment, so such a URL needs quotes, as in `url("a/*/b.png")`.
+- It doesn't know whether a property exists or takes your values. Its table of shorthands and older
+  names may lack some.
+- It accepts two properties that are only the same on some pages, such as `margin-inline-start` and
+  `margin-left`, and a property beside its prefixed form. One of them may hide the other.
+- It accepts some prefixed properties beside a standard one that sets the same thing under another
+  name, such as `-webkit-margin-start` with `margin-inline`, `-webkit-border-start-color` with
+  `border-color`, and `-webkit-transform-origin-x` with `transform-origin`.
+- A browser may round percentages, and so merge stops that are under a ten-millionth of the timeline
+  apart.
+- The text is for a CSS file or HTML's `<style>`. A value can have markup in it, so escape the text
+  before you put it in an SVG's `<style>`.
