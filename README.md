@@ -104,14 +104,16 @@ fn main() {
 
 The compiler proves these rules for every call that returns.
 
-- **Each change happens when you said.** A composed timeline has each of its steps' changes once, at
-  the right time, and no others. It lasts until all its steps have ended.
-- **A reversed step mirrors the original's times and values,** and lasts as long.
+- **Each change happens when you said.** A sequence, a parallel group, a stagger or an `add` has each
+  of its steps' changes once, at the right time, and no others. It lasts until all its steps have ended.
+- **A reversed step mirrors the original's times and values.** It lasts as long, and has tracks
+  exactly when the original does.
 - **Plays never drift.** If a step has no overlap, each play starts one step's length and one gap
   after the one before it starts. A back and forth alternates between the step and its reverse. Only
   a [restart](#reversing-and-repeating) shortens a change, and the final play is whole.
-- **Two changes to the same property of an element never overlap** in a track or a sheet. Reversing
-  or repeating a step can't hide an overlap, a clash or two values at once.
+- **Two changes to the same property of an element never overlap** in a track or a sheet, where an
+  element is a selector as it's printed. Repeating a step can't hide an overlap, a clash between
+  properties or two values at once.
 - **Each change keeps its times, values and easing,** as two neighboring stops in its property's one
   track. Each stop becomes one keyframe.
 - **A value holds still between its changes.** It only jumps when a change starts, to that change's
@@ -133,7 +135,7 @@ The compiler proves these rules for every call that returns.
 
 It's also proved that no index, sum or range check inside the package can fail. A call can still
 panic if it runs out of memory or you pass a [computed number](#computed-counts-and-curves) that's
-out of range. The four `panic` calls in src/ aren't proved to be unreachable.
+out of range. The few `panic` calls in src/ aren't proved to be unreachable.
 
 ## What's only tested
 

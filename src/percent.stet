@@ -19,8 +19,8 @@ pub type Total = Duration where 0s < it <= longest_total
 type Grid { total: Total, parts: Int, decimals: Int }
   claim 0 <= @decimals <= 16 and @parts == 100 * 10.power(@decimals)
 
-// Returns the grid with the fewest decimals that any time is rounded to. Those are the ones that
-// are wanted, unless none are, or the finest grid has fewer.
+// Returns the grid that every time is tried on first. It has the decimals that were asked for, or
+// is the finest grid if that has fewer, or if none were asked for.
 fn Grid.coarsest(total: Total, wanted: Int?) -> Grid {
   proved require (wanted else 0) >= 0
 
